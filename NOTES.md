@@ -1,0 +1,19 @@
+# Notes
+
+## Open questions
+- **What are "the fewest wins needed"?** Taken as the fewest of its remaining games that the club
+  can win and still finish first, if the other results go its way. It isn't the number that makes
+  first place certain.
+- **What does it mean that the last game "could still matter"?** Taken as "the club can still finish
+  first". Games have no dates, so the command doesn't say whether the race will last until that day.
+- **What decides the order?** Taken as total wins alone, with no tiebreakers or win percentages.
+- **Are there games against teams outside the race,** as with divisions? Taken as no: both sides of
+  every game are in the standings, and every team there is a rival.
+
+## Rules that must always hold
+1. Every scenario gives each remaining game exactly one winner.
+2. Our club is declared out only with a group of rivals whose exact average proves it.
+3. Finishing level at the top is always distinguished from finishing alone.
+4. We're never told that a finish is out of reach when some set of results would give it to us.
+5. A scenario really does put us where it says, and its final table adds up.
+6. The fewest wins needed is exact: that many can be enough, and fewer never are.
