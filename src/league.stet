@@ -1,0 +1,26 @@
+// A league without draws, part of the way through its season.
+
+// A team's position in its league's list of teams.
+pub type TeamId = Size
+
+pub data Team { name: Text, wins: u32 }
+
+// Games that two teams still have to play against each other.
+pub data Series { home: TeamId, away: TeamId, games: u32 } where home != away
+
+pub data League { teams: List<Team>, schedule: List<Series> }
+  where every series in schedule { series.home < teams.size and series.away < teams.size }
+
+pub fn Series.involves(self, team: TeamId) -> Bool { @home == team or @away == team }
+
+pub fn League.games_left(self, team: TeamId) -> Int {
+  claim result >= 0
+
+  @schedule.sum(series => if series.involves(team) { Int(series.games) } else { 0 })
+}
+
+// A way to finish first. `lead` is how far ahead of every rival the club has to end, at least.
+pub table Goal   | lead: Int {
+  at_least_level | 0
+  alone          | 1
+}

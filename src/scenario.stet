@@ -1,0 +1,84 @@
+// One way for the season to end, and what it means to finish first in it.
+import ./league { Goal, League, Series, TeamId }
+
+// How the games of one series went.
+pub data Score { home_wins: u32, away_wins: u32 }
+
+// It has a score for each series, in the order of the league's schedule.
+pub data Scenario { scores: List<Score> }
+
+// Whether each remaining game has exactly one winner.
+pub fn Scenario.is_complete(self, league: League) -> Bool {
+  @scores.size == league.schedule.size and every i, score in @scores {
+    Int(score.home_wins) + score.away_wins == league.schedule[i].games
+  }
+}
+
+// A team's wins in the first `count` series of the schedule.
+pub spec fn wins_in_first(schedule: [Series], scores: [Score], count: Int, team: Int) -> Int {
+  decreases count
+  claim result >= 0
+
+  if count <= 0 or count > schedule.size or count > scores.size { return 0 }
+  series = schedule[count - 1]
+  score = scores[count - 1]
+  wins_in_first(schedule, scores, count - 1, team)
+    + (if series.home == team { Int(score.home_wins) } else { 0 })
+    + (if series.away == team { Int(score.away_wins) } else { 0 })
+}
+
+pub spec fn Scenario.new_wins(self, league: League, team: Int) -> Int {
+  wins_in_first(league.schedule, @scores, league.schedule.size, team)
+}
+
+pub spec fn Scenario.total(self, league: League, team: Int) -> Int {
+  (league.teams.get(team)?.wins else 0) + @new_wins(league, team)
+}
+
+// This doesn't use `Goal.lead`, so that a slip in that table would break a proof.
+pub spec fn Scenario.reaches(self, league: League, club: TeamId, goal: Goal) -> Bool {
+  every rival in 0..league.teams.size {
+    rival == club or match goal {
+      :at_least_level => @total(league, rival) <= @total(league, club)
+      :alone => @total(league, rival) < @total(league, club)
+    }
+  }
+}
+
+// Each team's wins at the end of the season.
+pub fn Scenario.totals(self, league: League) -> List<Int> {
+  require @scores.size == league.schedule.size
+  claim result.size == league.teams.size
+  claim every team in 0..result.size { result[team] == @total(league, team) }
+
+  var totals = league.teams.map(team => Int(team.wins))
+  for i, series in league.schedule {
+    invariant totals.size == league.teams.size
+    invariant every team in 0..totals.size {
+      totals[team] == league.teams[team].wins + wins_in_first(league.schedule, @scores, i, team)
+    }
+
+    totals[series.home] += @scores[i].home_wins
+    totals[series.away] += @scores[i].away_wins
+  }
+
+  totals
+}
+
+// What a club is trying for: to reach `goal` by winning `wins` of its remaining games.
+pub data Target { club: TeamId, goal: Goal, wins: Int } where wins >= 0
+
+pub fn Scenario.meets(self, league: League, target: Target) -> Bool {
+  require target.club < league.teams.size
+  claim result
+    == (@is_complete(league)
+      and @new_wins(league, target.club) == target.wins
+      and @reaches(league, target.club, target.goal))
+
+  if not @is_complete(league) { return false }
+  totals = @totals(league)
+  club_total = totals[target.club]
+  club_total == league.teams[target.club].wins + target.wins and every rival in 0..totals.size {
+    rival == target.club or totals[rival] + target.goal.lead <= club_total
+  }
+}
