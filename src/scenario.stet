@@ -66,7 +66,19 @@ pub fn Scenario.totals(self, league: League) -> List<Int> {
 }
 
 // What a club is trying for: to reach `goal` by winning `wins` of its remaining games.
-pub data Target { club: TeamId, goal: Goal, wins: Int } where wins >= 0
+pub data Target { club: TeamId, goal: Goal, wins: Size }
+
+// The most wins that a rival may end with.
+pub fn Target.rival_limit(self, league: League) -> Int {
+  league.teams[@club].wins + @wins - @goal.lead
+}
+
+// Whether the club reaches its goal with the target's wins, or with fewer.
+pub spec fn Scenario.reaches_within(self, league: League, target: Target) -> Bool {
+  @is_complete(league)
+    and @new_wins(league, target.club) <= target.wins
+    and @reaches(league, target.club, target.goal)
+}
 
 pub fn Scenario.meets(self, league: League, target: Target) -> Bool {
   require target.club < league.teams.size

@@ -1,0 +1,142 @@
+// The arithmetic that rules a club out. Someone in a group of rivals has to win each game inside
+// the group, so its total has a floor, and at least one of its members reaches the average.
+import ./league { League, Series, TeamId }
+import ./scenario { Scenario, Target, wins_in_first }
+
+// It has a flag for each team in the league.
+pub data Group { is_member: List<Bool> }
+
+pub fn Group.of(league: League, members: [TeamId]) -> Group {
+  var is_member = List.filled(league.teams.size, false)
+  for team in members { is_member[team] = true }
+  Group { is_member }
+}
+
+pub fn Group.has(self, team: Int) -> Bool { @is_member.get(team) == true }
+
+pub fn Group.members(self) -> List<TeamId> {
+  claim result == @members_below(@is_member.size)
+
+  var members = List<TeamId>()
+  for team, is_member in @is_member {
+    invariant members == @members_below(team)
+
+    if is_member { members.push(team) }
+  }
+
+  members
+}
+
+spec fn Group.members_below(self, end: Int) -> List<Int> {
+  decreases end
+  claim every team in result { 0 <= team < end and @has(team) }
+
+  if end <= 0 { return [] }
+  if @has(end - 1) { @members_below(end - 1) + [end - 1] } else { @members_below(end - 1) }
+}
+
+pub fn Group.games_inside(self, series: Series) -> Int {
+  if @has(series.home) and @has(series.away) { series.games } else { 0 }
+}
+
+fn Group.games_against(self, club: TeamId, series: Series) -> Int {
+  if series.involves(club) and (@has(series.home) or @has(series.away)) { series.games } else { 0 }
+}
+
+// The wins that the members have already.
+pub fn Group.wins(self, league: League) -> Int {
+  @members().sum(team => Int(league.teams[team].wins))
+}
+
+// The remaining games that have a member on both sides.
+pub fn Group.shared_games(self, league: League) -> Int {
+  league.schedule.sum(series => @games_inside(series))
+}
+
+// Whether the members are sure to average more wins than the target allows a rival. They also get
+// their games against the club, apart from as many as the target lets it win.
+pub fn Group.rules_out(self, league: League, target: Target) -> Bool {
+  require target.club < league.teams.size
+  claim if result { is_out_of_reach(league, target) }
+
+  if @is_member.size != league.teams.size or @has(target.club) { return false }
+  against_club = league.schedule.sum(series => @games_against(target.club, series))
+  least_total = @wins(league) + @shared_games(league) + max(against_club - target.wins, 0)
+  is_too_many = least_total > @members().size * target.rival_limit(league)
+  prove every scenario: Scenario {
+    if is_too_many { not scenario.reaches_within(league, target) }
+  } by {
+    if scenario.reaches_within(league, target) {
+      total_is_capped(self, league, scenario, target)
+      new_wins_have_a_floor(self, league, scenario, target.club, league.schedule.size)
+    }
+  }
+
+  is_too_many
+}
+
+// No set of results reaches the goal with the target's wins, or with fewer.
+pub spec fn is_out_of_reach(league: League, target: Target) -> Bool {
+  every scenario: Scenario { not scenario.reaches_within(league, target) }
+}
+
+// The members' wins in the first `count` series.
+spec fn Group.new_wins(self, league: League, scenario: Scenario, count: Int) -> Int {
+  @members_below(league.teams.size)
+    .sum(team => wins_in_first(league.schedule, scenario.scores, count, team))
+}
+
+// If no rival passes the limit, then the group's total is at most that many for each member.
+proof fn total_is_capped(group: Group, league: League, scenario: Scenario, target: Target) {
+  require target.club < league.teams.size, not group.has(target.club)
+  require scenario.reaches_within(league, target)
+
+  spec members = group.members_below(league.teams.size)
+  claim members.sum(team => Int(league.teams[team].wins))
+      + group.new_wins(league, scenario, league.schedule.size)
+    <= members.size * target.rival_limit(league)
+
+  prove every team in members { scenario.total(league, team) <= target.rival_limit(league) }
+  prove members.sum(team => scenario.total(league, team))
+    <= members.size * target.rival_limit(league)
+}
+
+// A series adds to the group just what its members won in it.
+proof fn one_more_series(group: Group, league: League, scenario: Scenario, at: Int, end: Int) {
+  require 0 <= at < league.schedule.size, at < scenario.scores.size
+
+  spec series = league.schedule[at]
+  spec score = scenario.scores[at]
+  spec members = group.members_below(end)
+  claim members.sum(team => wins_in_first(league.schedule, scenario.scores, at + 1, team))
+    == members.sum(team => wins_in_first(league.schedule, scenario.scores, at, team))
+      + (if series.home < end and group.has(series.home) { Int(score.home_wins) } else { 0 })
+      + (if series.away < end and group.has(series.away) { Int(score.away_wins) } else { 0 })
+
+  decreases end
+
+  if end > 0 { one_more_series(group, league, scenario, at, end - 1) }
+}
+
+// The group wins every game inside it, and every game against the club that the club doesn't.
+proof fn new_wins_have_a_floor(
+  group: Group,
+  league: League,
+  scenario: Scenario,
+  club: TeamId,
+  count: Int,
+) {
+  require scenario.is_complete(league), not group.has(club), 0 <= count <= league.schedule.size
+
+  spec inside = league.schedule[..count].sum(series => group.games_inside(series))
+  spec against_club = league.schedule[..count].sum(series => group.games_against(club, series))
+  spec club_wins = wins_in_first(league.schedule, scenario.scores, count, club)
+  claim group.new_wins(league, scenario, count) >= inside + max(against_club - club_wins, 0)
+
+  decreases count
+
+  if count > 0 {
+    new_wins_have_a_floor(group, league, scenario, club, count - 1)
+    one_more_series(group, league, scenario, count - 1, league.teams.size)
+  }
+}
