@@ -1,5 +1,8 @@
 // A league without draws, part of the way through its season.
 
+// The most remaining games that a league can have, since the flow's capacities are 32 bits wide.
+pub const max_games = 4_294_967_295
+
 // A team's position in its league's list of teams.
 pub type TeamId = Size
 
@@ -9,7 +12,8 @@ pub data Team { name: Text, wins: u32 }
 pub data Series { home: TeamId, away: TeamId, games: u32 } where home != away
 
 pub data League { teams: List<Team>, schedule: List<Series> }
-  where every series in schedule { series.home < teams.size and series.away < teams.size }
+  where every series in schedule { series.home < teams.size and series.away < teams.size },
+    schedule.sum(series => i128(series.games)) <= max_games
 
 pub fn Series.involves(self, team: TeamId) -> Bool { @home == team or @away == team }
 
