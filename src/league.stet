@@ -15,13 +15,20 @@ pub data League { teams: List<Team>, schedule: List<Series> }
   where every series in schedule { series.home < teams.size and series.away < teams.size },
     schedule.sum(series => i128(series.games)) <= max_games
 
-pub fn Series.involves(self, team: TeamId) -> Bool { @home == team or @away == team }
+pub spec fn League.wins_of(self, team: Int) -> Int { @teams.get(team)?.wins else 0 }
+
+pub fn Series.games_of(self, team: TeamId) -> Int {
+  if @home == team or @away == team { @games } else { 0 }
+}
 
 pub fn League.games_left(self, team: TeamId) -> Int {
   claim result >= 0
 
-  @schedule.sum(series => if series.involves(team) { Int(series.games) } else { 0 })
+  @schedule.sum(series => series.games_of(team))
 }
+
+// What a team ends with if it wins all of its remaining games.
+pub fn League.best_total(self, team: TeamId) -> Int { @teams[team].wins + @games_left(team) }
 
 // A way to finish first. `lead` is how far ahead of every rival the club has to end, at least.
 pub table Goal   | lead: Int {

@@ -1,6 +1,6 @@
 // The arithmetic that rules a club out. Someone in a group of rivals has to win each game inside
 // the group, so its total has a floor, and at least one of its members reaches the average.
-import ./league { League, Series, TeamId }
+import ./league { Goal, League, Series, TeamId }
 import ./scenario { Scenario, Target, wins_in_first }
 
 // It has a flag for each team in the league.
@@ -40,7 +40,7 @@ pub fn Group.games_inside(self, series: Series) -> Int {
 }
 
 fn Group.games_against(self, club: TeamId, series: Series) -> Int {
-  if series.involves(club) and (@has(series.home) or @has(series.away)) { series.games } else { 0 }
+  if @has(series.home) or @has(series.away) { series.games_of(club) } else { 0 }
 }
 
 // The wins that the members have already.
@@ -58,6 +58,9 @@ pub fn Group.shared_games(self, league: League) -> Int {
 pub fn Group.rules_out(self, league: League, target: Target) -> Bool {
   require target.club < league.teams.size
   claim if result { is_out_of_reach(league, target) }
+  claim if result and target.wins == league.games_left(target.club) {
+    @outpaces(league, target.club, target.goal)
+  }
 
   if @is_member.size != league.teams.size or @has(target.club) { return false }
   against_club = league.schedule.sum(series => @games_against(target.club, series))
@@ -73,6 +76,19 @@ pub fn Group.rules_out(self, league: League, target: Target) -> Bool {
   }
 
   is_too_many
+}
+
+// The proof that the fans are shown: the members' average is above the club's best total, or for
+// finishing alone, above one less than that. Both sides are multiplied by the group's size.
+pub spec fn Group.outpaces(self, league: League, club: TeamId, goal: Goal) -> Bool {
+  members = @members_below(league.teams.size)
+  total =
+    members.sum(team => league.wins_of(team)) + league.schedule.sum(series => @games_inside(series))
+  best = league.wins_of(club) + league.schedule.sum(series => series.games_of(club))
+  @is_member.size == league.teams.size and members.size > 0 and not @has(club) and match goal {
+    :at_least_level => total > members.size * best
+    :alone => total > members.size * (best - 1)
+  }
 }
 
 // No set of results reaches the goal with the target's wins, or with fewer.
@@ -92,7 +108,7 @@ proof fn total_is_capped(group: Group, league: League, scenario: Scenario, targe
   require scenario.reaches_within(league, target)
 
   spec members = group.members_below(league.teams.size)
-  claim members.sum(team => Int(league.teams[team].wins))
+  claim members.sum(team => league.wins_of(team))
       + group.new_wins(league, scenario, league.schedule.size)
     <= members.size * target.rival_limit(league)
 

@@ -32,7 +32,7 @@ pub spec fn Scenario.new_wins(self, league: League, team: Int) -> Int {
 }
 
 pub spec fn Scenario.total(self, league: League, team: Int) -> Int {
-  (league.teams.get(team)?.wins else 0) + @new_wins(league, team)
+  league.wins_of(team) + @new_wins(league, team)
 }
 
 // This doesn't use `Goal.lead`, so that a slip in that table would break a proof.
@@ -93,4 +93,11 @@ pub fn Scenario.meets(self, league: League, target: Target) -> Bool {
   club_total == league.teams[target.club].wins + target.wins and every rival in 0..totals.size {
     rival == target.club or totals[rival] + target.goal.lead <= club_total
   }
+}
+
+// A team can't win more games than it plays.
+pub proof fn wins_fit_in_games(league: League, scenario: Scenario, team: TeamId, count: Int) {
+  require scenario.is_complete(league), 0 <= count <= league.schedule.size
+  claim wins_in_first(league.schedule, scenario.scores, count, team)
+    <= league.schedule[..count].sum(series => series.games_of(team))
 }
