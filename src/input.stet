@@ -1,0 +1,156 @@
+// Reads a league from text like this:
+//
+//   [standings]
+//   Otters: 12
+//   Red Kites: 14
+//
+//   [games]
+//   Otters vs Red Kites: 3
+import unicode
+import ./league { League, Series, Team, TeamId, max_games }
+
+pub data BadLine { number: Int, problem: Problem }
+
+pub type Problem =
+  | not_utf8
+  | control_character
+  | expected_heading
+  | expected_team
+  | expected_game
+  | game_in_standings
+  | bad_count(Text)
+  | repeated_team(Text)
+  | unknown_team(Text)
+  | plays_itself(Text)
+  | too_many_games
+
+pub fn Problem.message(self) -> Text {
+  match self {
+    :not_utf8 => "the line isn't UTF-8"
+    :control_character => "the line has a control character in it"
+    :expected_heading => "expected the heading [standings] or [games]"
+    :expected_team => `expected a team and its wins, as in "Otters: 12"`
+    :expected_game => `expected a game, as in "Otters vs Herons" or "Otters vs Herons: 3"`
+    :game_in_standings => "games go under the heading [games]"
+    :bad_count(text) =>
+      "\"{text}\" isn't a whole number from 0 to {Int(u32.max_value()).with_commas()}"
+    :repeated_team(name) => "\"{name}\" is already in the standings"
+    :unknown_team(name) => "\"{name}\" isn't in the standings above"
+    :plays_itself(name) => "\"{name}\" can't play against itself"
+    :too_many_games => "there are more than {max_games.with_commas()} games left"
+  }
+}
+
+pub fn parse(bytes: [u8]) -> League {
+  var reader = Reader {}, number = 0
+  for line in (bytes.strip_prefix(byte_order_mark) else bytes).split('\n') {
+    number += 1
+    reader.read_line(line) catch problem { fail BadLine { number, problem } }
+  }
+
+  League { teams: take reader.teams, schedule: take reader.schedule }
+}
+
+// Finds a team by a name that someone typed, by the same rule as for the names in games.
+pub fn find_team(league: League, name: Str) -> TeamId? {
+  key = name_key(name)
+  league.teams.find_where(team => name_key(team.name) == key)
+}
+
+const byte_order_mark = "\u{feff}"
+
+type Section = standings | games
+
+type Reader {
+  section: Section? = none,
+  teams: List<Team> = [],
+  ids_by_key: Map<Text, TeamId> = Map(),
+  schedule: List<Series> = [],
+  game_count: Int = 0,
+}
+
+fn Reader.read_line(edit self, bytes: [u8]) {
+  line = tidy_spaces(bytes.utf8() else fail Problem.not_utf8)
+  if line.is_empty() or line.starts_with("#") { return }
+  if line.chars.any(char => char.is_unsafe_to_print()) { fail Problem.control_character }
+
+  if heading(line) is some(section) {
+    @section = section
+    return
+  }
+
+  match @section else fail Problem.expected_heading {
+    :standings => @add_team(line)
+    :games => @add_series(line)
+  }
+}
+
+fn Reader.add_team(edit self, line: Str) {
+  (before_colon, count) = line.cut(':')
+  [name] = sides(before_colon) else fail Problem.game_in_standings
+  if name.is_empty() { fail Problem.expected_team }
+  wins = parse_count(count else fail Problem.expected_team)
+
+  key = name_key(name)
+  if @ids_by_key.has(key) { fail Problem.repeated_team(name) }
+  @ids_by_key[key] = @teams.size
+  @teams.push(Team { name, wins })
+}
+
+fn Reader.add_series(edit self, line: Str) {
+  (before_colon, count) = line.cut(':')
+  [home_name, away_name] = sides(before_colon) else fail Problem.expected_game
+  if home_name.is_empty() or away_name.is_empty() { fail Problem.expected_game }
+  home = @id_of(home_name)
+  away = @id_of(away_name)
+  if home == away { fail Problem.plays_itself(home_name) }
+
+  games = parse_count(count else "1")
+  @game_count += games
+  if @game_count > max_games { fail Problem.too_many_games }
+  @schedule.push(Series { home, away, games })
+}
+
+fn Reader.id_of(self, name: Str) -> TeamId {
+  @ids_by_key.get(name_key(name)) else fail Problem.unknown_team(name)
+}
+
+fn heading(line: Str) -> Section? {
+  name = try line.strip_prefix("[")?.strip_suffix("]")
+  Section.from_name(name.trim().lower_ascii())
+}
+
+// Splits the text at each word that is "vs" or "vs.", in either case.
+fn sides(text: Str) -> List<Text> {
+  var names: List<Text> = [""]
+  for word in text.words() {
+    if word.trim_suffix(".").equals_no_case_ascii("vs") {
+      names.push("")
+    } else {
+      edit name = names[names.size - 1]
+      if not name.is_empty() { name.push(' ') }
+      name.add(word)
+    }
+  }
+
+  names
+}
+
+fn parse_count(text: Str) -> u32 {
+  digits = text.trim()
+  number = digits.to_u64() else fail Problem.bad_count(digits)
+  u32.of(number) else fail Problem.bad_count(digits)
+}
+
+fn name_key(name: Str) -> Text { unicode.name_key(tidy_spaces(name)) }
+
+// Leaves one plain space between words. A table that's pasted from the web has tabs and no-break
+// spaces.
+fn tidy_spaces(text: Str) -> Text {
+  var plain = ""
+  for char in text.chars {
+    plain.push_char(if char.is_space() { ' ' } else { char })
+  }
+
+  plain.words().list().join(" ")
+}

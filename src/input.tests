@@ -1,0 +1,69 @@
+import ./samples { SmallRace, league_of }
+
+test "a league that's written out reads back the same" (race: SmallRace) {
+  league = race.league()
+  var text = "[standings]\n"
+  for team in league.teams { text.add("{team.name}: {team.wins}\n") }
+  text.add("[games]\n")
+  for series in league.schedule {
+    text.add("T{series.home} vs T{series.away}: {series.games}\n")
+  }
+
+  expect parse(text) == league
+}
+
+test "comments, case, spacing and Windows files make no difference" {
+  text = "\u{feff}# Week 9\r\n[Standings]\r\n T0 :\t3\r\n\r\nT1:4\r\n[ GAMES ]\r\nt1\u{a0}VS. t0"
+  expect parse(text) == league_of([3, 4], [(1, 0, 1)])
+}
+
+test "a name can have numbers, spaces and accents, and is found however it's typed" {
+  league = parse("[standings]\nSchalke 04: 1\nMontréal Cavs: 2")
+  expect find_team(league, " schalke  04") == 0
+  expect find_team(league, "MONTRE\u{301}AL CAVS") == 1
+  expect find_team(league, "Schalke") is none
+}
+
+test "a pair that's listed twice plays twice" {
+  expect parse("[standings]\nT0: 0\nT1: 0\n[games]\nT0 vs T1\nT1 vs T0").games_left(0) == 2
+}
+
+fn expect_problem(text: Str, number: Int, problem: Problem) {
+  _ = parse(text) catch bad {
+    expect bad == BadLine { number, problem }
+    return
+  }
+
+  panic("the text was accepted")
+}
+
+test "mistakes in the standings" {
+  expect_problem("A: 1", 1, :expected_heading)
+  expect_problem("[table]", 1, :expected_heading)
+  expect_problem("[standings]\n{each("A 1", ": 1")}", 2, :expected_team)
+  expect_problem("[standings]\nA vs B: 3", 2, :game_in_standings)
+  expect_problem("[standings]\nA: 1\n\na: 2", 4, :repeated_team("a"))
+  expect_problem("[standings]\nA\u{1b}[2J: 1", 2, :control_character)
+  expect parse([0xff]) fails BadLine { number: 1, problem: :not_utf8 }
+}
+
+test "mistakes in the games" {
+  start = "[standings]\nA: 1\nB: 2\n[games]\n"
+  expect_problem(start + each("A v B: 2", "A vs", "A vs B vs A", "C: 1"), 5, :expected_game)
+  expect_problem(start + "A vs C", 5, :unknown_team("C"))
+  expect_problem(start + "A vs a", 5, :plays_itself("A"))
+  expect_problem(start + "A vs B: 4294967295\nA vs B", 6, :too_many_games)
+}
+
+test "a count is a whole number that fits" {
+  count = each("", "-1", "1.5", "12-3", "two", "4294967296", "99999999999999999999999")
+  expect_problem("[standings]\nA: {count}", 2, :bad_count(count))
+  expect_problem("[standings]\nA: 1\nB: 2\n[games]\nA vs B: {count}", 5, :bad_count(count))
+}
+
+test "damaged input never panics" (position: u16, new_byte: u8?) {
+  var bytes = copy "# é\n[standings]\nA: 1\nB é: 2\n[games]\nA vs B é: 3\nB é vs A\n".bytes
+  index = Int(position) % bytes.size
+  if new_byte is some(byte) { bytes[index] = byte } else { bytes.truncate(index) }
+  _ = parse(bytes) catch bad { expect 1 <= bad.number <= 8 }
+}
