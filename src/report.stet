@@ -1,0 +1,141 @@
+// Puts a verdict into words. A team's name may be singular or plural, so it's never the subject of
+// a verb.
+import unicode
+import ./average { Average }
+import ./league { Goal, League, Series, TeamId }
+import ./rivals { Group }
+import ./scenario { Scenario, Score }
+import ./verdict { Plan, Verdict }
+
+pub fn describe(league: League, club: TeamId, verdict: Verdict) -> Text {
+  report = Report { league, club }
+  sections: List<Text> = match verdict {
+    :out(rivals) => [
+      report.headline("out of the race, and can't even finish level at the top"),
+      report.fewest_wins(alone: none, at_least_level: none),
+      report.proof_against(:at_least_level, rivals),
+    ]
+    :level_at_best(tie, rivals) => [
+      report.headline("can still finish level at the top, but not first alone"),
+      report.fewest_wins(alone: none, at_least_level: tie.wins),
+      report.scenario("level at the top", tie),
+      report.proof_against(:alone, rivals),
+    ]
+    :alone(plan, some(tie)) => [
+      report.headline("can still finish first alone"),
+      report.fewest_wins(alone: plan.wins, at_least_level: tie.wins),
+      report.scenario("first alone", plan),
+      report.scenario("level at the top", tie),
+    ]
+    :alone(plan, none) => [
+      report.headline("can still finish first alone"),
+      report.fewest_wins(alone: plan.wins, at_least_level: plan.wins),
+      report.scenario("first alone", plan),
+    ]
+  }
+
+  sections.join("\n")
+}
+
+type Report { league: read League, club: TeamId }
+
+fn Report.name(self, team: TeamId) -> Str { @league.teams[team].name }
+
+fn Report.headline(self, answer: Str) -> Text {
+  wins = counted(@league.teams[@club].wins, "win")
+  games = counted(@league.games_left(@club), "game")
+  "{@name(@club)}: {answer}.\n"
+    + "With {wins} and {games} left, the club's best total is {@league.best_total(@club)}.\n"
+}
+
+fn Report.fewest_wins(self, alone: Size?, at_least_level: Size?) -> Text {
+  "Fewest wins needed, if the other results go the club's way:\n" + indented_table(
+    [
+      ["To finish first alone", @needed(alone)],
+      ["To finish at least level", @needed(at_least_level)],
+    ],
+    [],
+  )
+}
+
+fn Report.needed(self, wins: Size?) -> Text {
+  if wins is some(count) { "{count} of {@league.games_left(@club)}" } else { "no number is enough" }
+}
+
+fn Report.scenario(self, finish: Str, plan: Plan) -> Text {
+  "One way to finish {finish}, with {counted(plan.wins, "more win")}:\n"
+    + "{@results(plan.scenario)}\n{@final_table(plan.scenario)}"
+}
+
+fn Report.results(self, scenario: Scenario) -> Text {
+  if @league.schedule.all(series => series.games == 0) { return "  No games are left.\n" }
+
+  var rows: List<List<Text>> = [["Games", "Won by"]]
+  for i, series in @league.schedule {
+    if series.games == 0 { continue }
+    rows.push([
+      "{@name(series.home)} vs {@name(series.away)}",
+      @winners(series, scenario.scores[i]),
+    ])
+  }
+
+  indented_table(rows, [])
+}
+
+fn Report.winners(self, series: Series, score: Score) -> Text {
+  [(series.home, score.home_wins), (series.away, score.away_wins)]
+    .filter(((_, wins)) => wins > 0)
+    .map(((team, wins)) => "{@name(team)} ({wins})")
+    .join(", ")
+}
+
+// Teams with equal wins share a place, which is marked with "=".
+fn Report.final_table(self, scenario: Scenario) -> Text {
+  totals = scenario.totals(@league)
+  ranking = List.filled_by(totals.size, team => team).sorted_by(team => -totals[team])
+  var rows: List<List<Text>> = [["Place", "Team", "Wins"]], place = 1
+  for level_teams in ranking.chunks_by(team => totals[team]) {
+    mark = if level_teams.size > 1 { "=" } else { "" }
+    for team in level_teams { rows.push(["{place}{mark}", @name(team), "{totals[team]}"]) }
+    place += level_teams.size
+  }
+
+  indented_table(rows, [:left, :left, :right])
+}
+
+fn Report.proof_against(self, goal: Goal, rivals: Group) -> Text {
+  (title, comparison) = match goal {
+    :at_least_level => ("Why the club is out", "beats")
+    :alone => ("Why the club can't finish first alone", "matches")
+  }
+
+  members = rivals.members()
+  shared_games = rivals.shared_games(@league)
+  total = rivals.wins(@league) + shared_games
+  conclusion = "which {comparison} the club's best total of {@league.best_total(@club)}.\n"
+  if members is [leader] {
+    return "{title}:\n  One rival, {@name(leader)}, already has {counted(total, "win")}, {conclusion}"
+  }
+
+  var rows = List<List<Text>>()
+  for team in members {
+    rows.push(["Wins so far for {@name(team)}", "{@league.teams[team].wins}"])
+  }
+
+  rows.push(["Games left among them", "{shared_games}"])
+  rows.push(["Their total, at least", "{total}"])
+
+  average = Average.of(total, members.size)
+  "{title}:\n{indented_table(rows, [:left, :right])}\n"
+    + "  These {members.size} rivals must average at least {total} / {members.size} = {average.text()}.\n"
+    + "  So one of them reaches {counted(average.rounded_up(), "win")}, {conclusion}"
+}
+
+// Unlike `with_noun`, this writes the number without commas, as the tables do.
+fn counted(count: Int, noun: Str) -> Text {
+  if count == 1 { "1 {noun}" } else { "{count} {noun}s" }
+}
+
+fn indented_table(rows: [List<Text>], alignments: [unicode.Align]) -> Text {
+  unicode.format_table(rows, alignments).lines().map(line => "  {line}\n").join("")
+}

@@ -1,0 +1,137 @@
+import ./model
+import ./samples { SmallRace, league_of }
+import ./verdict { decide }
+
+fn report_on(league: League, club: TeamId = 0) -> Text {
+  describe(league, club, decide(league, club))
+}
+
+test "a club that's out is shown the sum and the average" {
+  expect report_on(league_of([9, 10, 10, 2], [(0, 3, 1), (1, 2, 1)])) == """
+    T0: out of the race, and can't even finish level at the top.
+    With 9 wins and 1 game left, the club's best total is 10.
+
+    Fewest wins needed, if the other results go the club's way:
+      To finish first alone     no number is enough
+      To finish at least level  no number is enough
+
+    Why the club is out:
+      Wins so far for T1     10
+      Wins so far for T2     10
+      Games left among them   1
+      Their total, at least  21
+
+      These 2 rivals must average at least 21 / 2 = 10 1/2.
+      So one of them reaches 11 wins, which beats the club's best total of 10.
+
+    """
+}
+
+test "a club that can only finish level is shown the tie, and why it can't do better" {
+  expect report_on(league_of([8, 10, 3], [(0, 2, 2), (1, 2, 1), (0, 1, 0)])) == """
+    T0: can still finish level at the top, but not first alone.
+    With 8 wins and 2 games left, the club's best total is 10.
+
+    Fewest wins needed, if the other results go the club's way:
+      To finish first alone     no number is enough
+      To finish at least level  2 of 2
+
+    One way to finish level at the top, with 2 more wins:
+      Games     Won by
+      T0 vs T2  T0 (2)
+      T1 vs T2  T2 (1)
+
+      Place  Team  Wins
+      1=     T0      10
+      1=     T1      10
+      3      T2       4
+
+    Why the club can't finish first alone:
+      One rival, T1, already has 10 wins, which matches the club's best total of 10.
+
+    """
+}
+
+test "both scenarios are shown when a tie takes fewer wins" {
+  report = report_on(league_of([0, 0], [(0, 1, 4)]))
+  expect report.contains(
+    "first alone, with 3 more wins:\n  Games     Won by\n  T0 vs T1  T0 (3), T1 (1)"
+  )
+  expect report.contains(
+    "the top, with 2 more wins:\n  Games     Won by\n  T0 vs T1  T0 (2), T1 (2)"
+  )
+}
+
+test "a finished season has a final table and no results" {
+  expect report_on(league_of([2, 1], [])).contains("0 more wins:\n  No games are left.\n\n  Place")
+}
+
+fn number_in(word: Str) -> Int {
+  word.trim_chars(ascii_set("T(),.")).to_int() else panic("not a number")
+}
+
+// Adds the printed results to the standings, as a doubting fan would.
+fn replay(league: League, results: [Str]) -> List<Int> {
+  var totals = league.teams.map(team => Int(team.wins))
+  to_play = league.schedule.filter(series => series.games > 0)
+  expect results.size == to_play.size
+  for i, series in to_play {
+    words = results[i].words().list()
+    expect (number_in(words[0]), number_in(words[2])) == (series.home, series.away)
+    winners = words[3..].chunks(2).map(pair => (number_in(pair[0]), number_in(pair[1])))
+    expect winners.sum(((_, wins)) => wins) == series.games
+    for (team, wins) in winners {
+      expect team == series.home or team == series.away
+      totals[team] += wins
+    }
+  }
+
+  totals
+}
+
+test "every printed scenario adds up to the finish that it names" (race: SmallRace) {
+  (league, club) = (race.league(), race.club())
+  fewest = model.fewest_wins(league, club)
+  report = report_on(league, club)
+  expect report.contains("One way to finish first alone") == (fewest.alone is not none)
+  expect report.contains("One way to finish level") == (fewest.at_least_level != fewest.alone)
+
+  blocks = report.split_text("\n\n").list()
+  for i, block in blocks {
+    if not block.starts_with("One way") { continue }
+    is_alone = block.contains("alone")
+    totals = replay(league, block.lines()[2..])
+    expect totals.max() == totals[club]
+    expect (totals.count(total => total == totals[club]) == 1) == is_alone
+    expect totals[club] - league.teams[club].wins
+      == if is_alone { fewest.alone } else { fewest.at_least_level }
+
+    rows = blocks[i + 1].lines()
+    expect rows.size == totals.size + 1
+    for row in rows[1..] {
+      expect row.words().list() is [_, team, wins] and totals[number_in(team)] == number_in(wins)
+    }
+  }
+}
+
+test "every printed proof holds for the rivals that it names" (race: SmallRace) {
+  (league, club) = (race.league(), race.club())
+  fewest = model.fewest_wins(league, club)
+  report = report_on(league, club)
+  (_, after_why) = report.cut_text("Why the club ")
+  expect (after_why is none) == (fewest.alone is not none)
+  argument = after_why else return
+  is_out = argument.starts_with("is out")
+  expect is_out == (fewest.at_least_level is none)
+
+  named =
+    List.filled_by(league.teams.size, team => team).filter(team => argument.contains("T{team}"))
+  inside = league.schedule.filter(series => named.has(series.home) and named.has(series.away))
+  total = named.sum(team => Int(league.teams[team].wins)) + inside.sum(series => Int(series.games))
+  expect not named.has(club)
+  expect argument.contains(
+    if named.size == 1 { "has {total} win" } else { "least {total} / {named.size} =" }
+  )
+  reached = total.ceil_div(named.size)
+  expect if is_out { reached > league.best_total(club) } else { reached == league.best_total(club) }
+}
