@@ -78,6 +78,35 @@ pub fn Group.rules_out(self, league: League, target: Target) -> Bool {
   is_too_many
 }
 
+// Keeps only as many of the leading members as it takes to rule out a club that wins all its games.
+// A minimum cut also takes in rivals that add nothing to the argument.
+pub fn Group.shortened(self, league: League, win_all: Target) -> Group {
+  require win_all.club < league.teams.size
+  claim result.rules_out(league, win_all)
+
+  leaders = @members().sorted_by(team => -Int(league.teams[team].wins))
+  var ranks = Map<TeamId, Size>()
+  for rank, team in leaders { ranks[team] = rank }
+
+  // How far each member takes the group over its limit. A series counts once both its teams are in.
+  var excesses = leaders.map(team => league.teams[team].wins - win_all.rival_limit(league))
+  for series in league.schedule {
+    if ranks.get(series.home) is some(home) and ranks.get(series.away) is some(away) {
+      excesses[max(home, away)] += series.games
+    }
+  }
+
+  var kept = 0, excess = 0
+  while excess <= 0 and kept < leaders.size {
+    excess += excesses[kept]
+    kept += 1
+  }
+
+  shorter = Group.of(league, leaders[..kept])
+  if not shorter.rules_out(league, win_all) { panic("the shortened group failed its check") }
+  shorter
+}
+
 // The proof that the fans are shown: the members' average is above the club's best total, or for
 // finishing alone, above one less than that. Both sides are multiplied by the group's size.
 pub spec fn Group.outpaces(self, league: League, club: TeamId, goal: Goal) -> Bool {

@@ -68,7 +68,7 @@ fn search(league: League, club: TeamId, goal: Goal) -> Prospect {
         prove not scenario.reaches_within(league, win_all)
       }
 
-      return :impossible(rivals)
+      return :impossible(rivals.shortened(league, win_all))
     }
   }
 
