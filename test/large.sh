@@ -1,0 +1,36 @@
+#!/bin/sh
+# Runs the built program, $PROGRAM, on leagues far larger than real ones, whose answers are known.
+set -eu
+
+expect_text() {
+  grep -qF -- "$1" out || { echo "expected '$1', but got: $(head -n 8 out)"; exit 1; }
+}
+
+# 301 teams each play every other once, so the average is 150 wins. The club can tie with 150. With
+# 151, the others average just under 150, so it can finish alone.
+awk 'BEGIN {
+  print "[standings]"
+  for (i = 0; i < 301; i++) print "T" i ": 0"
+  print "[games]"
+  for (i = 0; i < 301; i++) for (j = 0; j < i; j++) print "T" i " vs T" j
+}' > round_robin
+"$PROGRAM" T7 round_robin > out
+expect_text 'To finish first alone     151 of 300'
+expect_text 'To finish at least level  150 of 300'
+
+# 20,000 rivals play in a chain. Those at the ends have no room for a win, and the rest have room for
+# one, which leaves one game too many. The proof needs every one of them.
+awk 'BEGIN {
+  print "[standings]\nClub: 1"
+  for (i = 1; i <= 20000; i++) print "T" i ": " (i == 1 || i == 20000)
+  print "[games]"
+  for (i = 1; i < 20000; i++) print "T" i " vs T" (i + 1)
+}' > chain
+"$PROGRAM" Club chain > out
+expect_text '20001 / 20000 = 1 1/20000'
+
+# These are the largest numbers that a league can have.
+printf '[standings]\nA: 4294967295\nB: 4294967295\n[games]\nA vs B: 4294967295\n' > widest
+"$PROGRAM" A widest > out
+expect_text 'best total is 8589934590'
+expect_text 'To finish first alone     2147483648 of 4294967295'
