@@ -17,3 +17,16 @@
 4. We're never told that a finish is out of reach when some set of results would give it to us.
 5. A scenario really does put us where it says, and its final table adds up.
 6. The fewest wins needed is exact: that many can be enough, and fewer never are.
+
+## Other rules
+- A team's wins, and the whole league's remaining games, can each be up to 4,294,967,295.
+- The scenario for a tie is shown only if a tie is the club's best finish, or takes fewer wins than
+  finishing alone.
+- A proof keeps just the leading rivals that it needs from the group that the flow finds. A smaller
+  group may exist.
+- Names match whatever their case and spacing. A name can't have a colon, a control character or
+  the word "vs" in it.
+- A team has to be in the standings, once, before a game names it.
+- A pair that's listed twice plays twice, even with the names swapped. Results keep the file's order.
+- Blank lines, and lines that begin with `#`, are skipped. Any other line that can't be read stops
+  the command with its line number.
