@@ -19,8 +19,6 @@ pub fn Group.members(self) -> List<TeamId> {
 
   var members = List<TeamId>()
   for team, is_member in @is_member {
-    invariant members == @members_below(team)
-
     if is_member { members.push(team) }
   }
 

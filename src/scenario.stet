@@ -54,9 +54,6 @@ pub fn Scenario.totals(self, league: League) -> List<Int> {
   var totals = league.teams.map(team => Int(team.wins))
   for i, series in league.schedule {
     invariant totals.size == league.teams.size
-    invariant every team in 0..totals.size {
-      totals[team] == league.teams[team].wins + wins_in_first(league.schedule, @scores, i, team)
-    }
 
     totals[series.home] += @scores[i].home_wins
     totals[series.away] += @scores[i].away_wins

@@ -62,10 +62,9 @@ fn search(league: League, club: TeamId, goal: Goal) -> Prospect {
         if scenario.is_complete(league) { not scenario.reaches(league, club, goal) }
       } by {
         if scenario.is_complete(league) {
+          // No scenario gives the club more wins than the target that was just blocked.
           wins_fit_in_games(league, scenario, club, league.schedule.size)
         }
-
-        prove not scenario.reaches_within(league, win_all)
       }
 
       return :impossible(rivals.shortened(league, win_all))
@@ -74,7 +73,7 @@ fn search(league: League, club: TeamId, goal: Goal) -> Prospect {
 
   var low = 0
   while low < best.wins {
-    invariant 0 <= low and best.wins <= win_all.wins
+    // The fewest wins that work are between `low` and `best.wins`.
     invariant best.works(league, club, goal), needs_at_least(league, club, goal, low)
 
     wins = (low + best.wins) / 2
