@@ -78,3 +78,5 @@ these checks, and show that none is skipped:
 **Only tested:** reading the file, putting the verdict and its numbers into words, and that the
 flow's answers pass their checks. Verdicts are compared with trying every set of results in
 thousands of small leagues, and printed scenarios and proofs are read back and added up again.
+The proofs and the checks share one definition of "each game has exactly one winner", so that
+definition is only tested too.
