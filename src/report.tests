@@ -1,3 +1,4 @@
+import ./audit
 import ./model
 import ./samples { SmallRace, league_of }
 import ./verdict { decide }
@@ -50,6 +51,41 @@ test "a club that can only finish level is shown the tie, and why it can't do be
       One rival, T1, already has 10 wins, which matches the club's best total of 10.
 
     """
+}
+
+test "a club whose deciding game can't end level is told that it can finish alone" {
+  expect report_on(league_of([7, 7], [(1, 0, 1)])) == """
+    T0: can still finish first alone.
+    With 7 wins and 1 game left, the club's best total is 8.
+
+    Fewest wins needed, if the other results go the club's way:
+      To finish first alone     1 of 1
+      To finish at least level  1 of 1
+
+    One way to finish first alone, with 1 more win:
+      Games     Won by
+      T1 vs T0  T0 (1)
+
+      Place  Team  Wins
+      1      T0       8
+      2      T1       7
+
+    """
+}
+
+test "each rival in a proof is shown with its own wins" {
+  expect report_on(league_of([10, 8, 10, 9], [(1, 2, 2), (3, 1, 2)])).ends_with("""
+    Why the club is out:
+      Wins so far for T1      8
+      Wins so far for T2     10
+      Wins so far for T3      9
+      Games left among them   4
+      Their total, at least  31
+
+      These 3 rivals must average at least 31 / 3 = 10 1/3.
+      So one of them reaches 11 wins, which beats the club's best total of 10.
+
+    """)
 }
 
 test "both scenarios are shown when a tie takes fewer wins" {
@@ -134,4 +170,24 @@ test "every printed proof holds for the rivals that it names" (race: SmallRace) 
   )
   reached = total.ceil_div(named.size)
   expect if is_out { reached > league.best_total(club) } else { reached == league.best_total(club) }
+}
+
+fn expect_true_report(league: League, club: TeamId) {
+  expect audit.read_back(league, club, report_on(league, club)) == model.fewest_wins(league, club)
+}
+
+test "every line of a report is true" (race: SmallRace) {
+  expect_true_report(race.league(), race.club())
+}
+
+// Generated races seldom need a group of rivals, and these leagues have every kind of report.
+test "every line is true in each league of three with up to two wins each and three games a pair" {
+  pairs = [(0, 1), (1, 2), (2, 0)]
+  for standings in 0..27 {
+    wins = List.filled_by(3, team => standings / 3.pow(team) % 3)
+    for games in 0..64 {
+      schedule = List.filled_by(3, i => (pairs[i].0, pairs[i].1, games / 4.pow(i) % 4))
+      expect_true_report(league_of(wins, schedule), club: 1)
+    }
+  }
 }

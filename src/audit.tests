@@ -1,0 +1,208 @@
+// Checks every line of a printed report against the league, as a doubting fan would. It calls none
+// of the program's code.
+import ./league { League, Series }
+import ./model { Fewest }
+
+// Returns the fewest wins that the report gives. Its scenarios show that those are enough, but it
+// takes a model to know that fewer aren't.
+pub fn read_back(league: League, club: Size, report: Str) -> Fewest {
+  fan = Fan { league, club }
+  blocks = report.split_text("\n\n").list()
+  fewest = fan.read_fewest_wins(blocks[1])
+  fan.check_headline(blocks[0], fewest)
+
+  var next = 2
+  if fewest.alone is some(wins) {
+    totals = fan.replay(blocks[next], "first alone", wins)
+    expect totals.count(total => total >= totals[club]) == 1
+    fan.check_final_table(blocks[next + 1], totals)
+    expect fewest.at_least_level is some(level_wins) and level_wins <= wins
+    next += 2
+  }
+
+  if fewest.at_least_level is some(wins) and wins != fewest.alone {
+    totals = fan.replay(blocks[next], "level at the top", wins)
+    expect totals.max() == totals[club] and totals.count(total => total == totals[club]) > 1
+    fan.check_final_table(blocks[next + 1], totals)
+    next += 2
+  }
+
+  if fewest.alone is none {
+    fan.check_proof(blocks[next..], is_out: fewest.at_least_level is none)
+  } else {
+    expect blocks.size == next
+  }
+
+  fewest
+}
+
+type Fan { league: read League, club: Size }
+
+fn Fan.name(self, team: Size) -> Str { @league.teams[team].name }
+
+fn Fan.wins(self, team: Size) -> Int { @league.teams[team].wins }
+
+fn Fan.team_named(self, name: Str) -> Size {
+  @league.teams.find_where(team => team.name == name) else panic("no such team")
+}
+
+fn Fan.games_left(self) -> Int {
+  @league.schedule
+    .filter(series => series.home == @club or series.away == @club)
+    .sum(series => Int(series.games))
+}
+
+fn Fan.best_total(self) -> Int { @wins(@club) + @games_left() }
+
+fn Fan.check_headline(self, block: Str, fewest: Fewest) {
+  answer = if fewest.alone is not none {
+    "can still finish first alone"
+  } else if fewest.at_least_level is not none {
+    "can still finish level at the top, but not first alone"
+  } else {
+    "out of the race, and can't even finish level at the top"
+  }
+
+  expect block
+    == "{@name(@club)}: {answer}.\n"
+      + "With {plural(@wins(@club), "win")} and {plural(@games_left(), "game")} left, "
+      + "the club's best total is {@best_total()}."
+}
+
+fn Fan.read_fewest_wins(self, block: Str) -> Fewest {
+  [title, alone, level] = block.lines() else panic("expected a title and two rows")
+  expect title == "Fewest wins needed, if the other results go the club's way:"
+  Fewest {
+    at_least_level: @read_needed(level, "To finish at least level"),
+    alone: @read_needed(alone, "To finish first alone"),
+  }
+}
+
+fn Fan.read_needed(self, row: Str, label: Str) -> Int? {
+  if cells(row) == [label, "no number is enough"] { return none }
+  wins = leading_number(cells(row)[1])
+  expect cells(row) == [label, "{wins} of {@games_left()}"]
+  wins
+}
+
+// Returns each team's total after the printed results.
+fn Fan.replay(self, block: Str, finish: Str, wins: Int) -> List<Int> {
+  lines = block.lines()
+  expect lines[0] == "One way to finish {finish}, with {plural(wins, "more win")}:"
+
+  to_play = @league.schedule.filter(series => series.games > 0)
+  expect lines.size == 2 + to_play.size
+  if to_play.is_empty() {
+    expect lines[1] == "  No games are left."
+  } else {
+    expect cells(lines[1]) == ["Games", "Won by"]
+  }
+
+  var totals = @league.teams.map(team => Int(team.wins))
+  for i, series in to_play {
+    home_wins = @read_home_wins(lines[2 + i], series)
+    totals[series.home] += home_wins
+    totals[series.away] += series.games - home_wins
+  }
+
+  expect totals[@club] == @wins(@club) + wins
+  totals
+}
+
+// The row has to give the away team all the games that the home team doesn't win.
+fn Fan.read_home_wins(self, row: Str, series: Series) -> Int {
+  (home, away) = (@name(series.home), @name(series.away))
+  [pairing, winners] = cells(row) else panic("expected a pairing and its winners")
+  expect pairing == "{home} vs {away}"
+  if winners == "{away} ({series.games})" { return 0 }
+  if winners == "{home} ({series.games})" { return series.games }
+
+  home_wins = leading_number(winners.trim_prefix("{home} ("))
+  expect 0 < home_wins < series.games
+  expect winners == "{home} ({home_wins}), {away} ({series.games - home_wins})"
+  home_wins
+}
+
+fn Fan.check_final_table(self, block: Str, totals: [Int]) {
+  rows = block.lines().map(line => cells(line))
+  expect rows[0] == ["Place", "Team", "Wins"]
+
+  ranking = rows[1..].map(row => @team_named(row[1]))
+  expect ranking.size == totals.size and Set.of(ranking).size == totals.size
+  expect ranking.map(team => -totals[team]).is_sorted()
+  for i, team in ranking {
+    place = 1 + totals.count(total => total > totals[team])
+    mark = if totals.count(total => total == totals[team]) > 1 { "=" } else { "" }
+    expect rows[1 + i] == ["{place}{mark}", @name(team), "{totals[team]}"]
+  }
+}
+
+fn Fan.check_proof(self, blocks: [Str], is_out: Bool) {
+  lines = blocks[0].lines()
+  expect lines[0] == "Why the club {if is_out { "is out" } else { "can't finish first alone" }}:"
+
+  ending =
+    "which {if is_out { "beats" } else { "matches" }} the club's best total of {@best_total()}."
+  reached = match blocks {
+    [_] => @read_one_rival(lines[1..], ending)
+    [_, division] => @read_group(lines[1..], division.lines(), ending)
+    else => panic("expected a proof and nothing after it")
+  }
+
+  expect if is_out { reached > @best_total() } else { reached == @best_total() }
+}
+
+// Returns the rival's wins.
+fn Fan.read_one_rival(self, lines: [Str], ending: Str) -> Int {
+  rival = @team_named(lines[0].trim_prefix("  One rival, ").cut_text(", already has").0)
+  expect rival != @club
+  expect lines
+    == ["  One rival, {@name(rival)}, already has {plural(@wins(rival), "win")}, {ending}"]
+  @wins(rival)
+}
+
+// Returns the wins that one of the group is sure to reach.
+fn Fan.read_group(self, sum: [Str], division: [Str], ending: Str) -> Int {
+  rows = sum.map(line => cells(line))
+  count = rows.size - 2
+  members = rows[..count].map(row => @team_named(row[0].trim_prefix("Wins so far for ")))
+  expect count > 1 and Set.of(members).size == count and not members.has(@club)
+  for i, team in members {
+    expect rows[i] == ["Wins so far for {@name(team)}", "{@wins(team)}"]
+  }
+
+  inside = @league.schedule
+    .filter(series => members.has(series.home) and members.has(series.away))
+    .sum(series => Int(series.games))
+  total = members.sum(team => @wins(team)) + inside
+  expect rows[count] == ["Games left among them", "{inside}"]
+  expect rows[count + 1] == ["Their total, at least", "{total}"]
+
+  reached = total.ceil_div(count)
+  expect division == [
+    "  These {count} rivals must average at least {total} / {count} = {mixed_number(total, count)}.",
+    "  So one of them reaches {plural(reached, "win")}, {ending}",
+  ]
+  reached
+}
+
+// Finds the lowest terms by trying each denominator in turn.
+pub fn mixed_number(total: Int, count: Int) -> Text {
+  var denominator = 1
+  while total * denominator % count != 0 { denominator += 1 }
+  if denominator == 1 { return "{total / count}" }
+
+  fraction = "{total % count * denominator / count}/{denominator}"
+  if total < count { fraction } else { "{total / count} {fraction}" }
+}
+
+// Columns are at least two spaces apart, and a name never has two in a row.
+fn cells(row: Str) -> List<Text> {
+  row.split_text("  ").filter(cell => not cell.is_blank()).map(cell => copy cell.trim())
+}
+
+fn leading_number(text: Str) -> Int {
+  text[..text.skip(0, ascii_set("0123456789"))].to_int() else panic("expected a number")
+}
+
+fn plural(count: Int, noun: Str) -> Text { "{count} {noun}{if count == 1 { "" } else { "s" }}" }
