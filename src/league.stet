@@ -17,18 +17,28 @@ pub data League { teams: List<Team>, schedule: List<Series> }
 
 pub spec fn League.wins_of(self, team: Int) -> Int { @teams.get(team)?.wins else 0 }
 
+// The claims' own count of a team's remaining games, so that a slip in the code's breaks a proof.
+pub spec fn League.games_to_play(self, team: Int) -> Int {
+  @schedule.sum(series => if series.home == team or series.away == team { series.games } else { 0 })
+}
+
 pub fn Series.games_of(self, team: TeamId) -> Int {
   if @home == team or @away == team { @games } else { 0 }
 }
 
 pub fn League.games_left(self, team: TeamId) -> Int {
   claim result >= 0
+  claim result == @games_to_play(team)
 
   @schedule.sum(series => series.games_of(team))
 }
 
 // What a team ends with if it wins all of its remaining games.
-pub fn League.best_total(self, team: TeamId) -> Int { @teams[team].wins + @games_left(team) }
+pub fn League.best_total(self, team: TeamId) -> Int {
+  claim result == @wins_of(team) + @games_to_play(team)
+
+  @teams[team].wins + @games_left(team)
+}
 
 // A way to finish first. `lead` is how far ahead of every rival the club has to end, at least.
 pub table Goal   | lead: Int {

@@ -12,7 +12,11 @@ pub fn Group.of(league: League, members: [TeamId]) -> Group {
   Group { is_member }
 }
 
-pub fn Group.has(self, team: Int) -> Bool { @is_member.get(team) == true }
+pub fn Group.has(self, team: Int) -> Bool {
+  claim result == (0 <= team < @is_member.size and @is_member[team])
+
+  @is_member.get(team) == true
+}
 
 pub fn Group.members(self) -> List<TeamId> {
   claim result == @members_below(@is_member.size)
@@ -43,12 +47,25 @@ fn Group.games_against(self, club: TeamId, series: Series) -> Int {
 
 // The wins that the members have already.
 pub fn Group.wins(self, league: League) -> Int {
+  claim result == @members_below(@is_member.size).sum(team => league.wins_of(team))
+
   @members().sum(team => Int(league.teams[team].wins))
 }
 
 // The remaining games that have a member on both sides.
 pub fn Group.shared_games(self, league: League) -> Int {
+  claim result == @games_among(league)
+
   league.schedule.sum(series => @games_inside(series))
+}
+
+// The claims' own count of those games.
+pub spec fn Group.games_among(self, league: League) -> Int {
+  league.schedule.sum(series => if @has(series.home) and @has(series.away) {
+    series.games
+  } else {
+    0
+  })
 }
 
 // Whether the members are sure to average more wins than the target allows a rival. They also get
@@ -62,6 +79,10 @@ pub fn Group.rules_out(self, league: League, target: Target) -> Bool {
 
   if @is_member.size != league.teams.size or @has(target.club) { return false }
   against_club = league.schedule.sum(series => @games_against(target.club, series))
+
+  // So a club that wins all of its games leaves none of these to the group.
+  prove against_club <= league.games_to_play(target.club)
+
   least_total = @wins(league) + @shared_games(league) + max(against_club - target.wins, 0)
   is_too_many = least_total > @members().size * target.rival_limit(league)
   prove every scenario: Scenario {
@@ -109,9 +130,8 @@ pub fn Group.shortened(self, league: League, win_all: Target) -> Group {
 // finishing alone, above one less than that. Both sides are multiplied by the group's size.
 pub spec fn Group.outpaces(self, league: League, club: TeamId, goal: Goal) -> Bool {
   members = @members_below(league.teams.size)
-  total =
-    members.sum(team => league.wins_of(team)) + league.schedule.sum(series => @games_inside(series))
-  best = league.wins_of(club) + league.schedule.sum(series => series.games_of(club))
+  total = members.sum(team => league.wins_of(team)) + @games_among(league)
+  best = league.wins_of(club) + league.games_to_play(club)
   @is_member.size == league.teams.size and members.size > 0 and not @has(club) and match goal {
     :at_least_level => total > members.size * best
     :alone => total > members.size * (best - 1)
@@ -169,7 +189,7 @@ proof fn new_wins_have_a_floor(
   club: TeamId,
   count: Int,
 ) {
-  require scenario.is_complete(league), not group.has(club), 0 <= count <= league.schedule.size
+  require scenario.settles(league), not group.has(club), 0 <= count <= league.schedule.size
 
   spec inside = league.schedule[..count].sum(series => group.games_inside(series))
   spec against_club = league.schedule[..count].sum(series => group.games_against(club, series))

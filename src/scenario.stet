@@ -8,7 +8,16 @@ pub data Score { home_wins: u32, away_wins: u32 }
 pub data Scenario { scores: List<Score> }
 
 // Whether each remaining game has exactly one winner.
+pub spec fn Scenario.settles(self, league: League) -> Bool {
+  @scores.size == league.schedule.size and every i, series in league.schedule {
+    @scores[i].away_wins == series.games - @scores[i].home_wins
+  }
+}
+
+// The check that runs. The claims use `settles`, so that a slip in either would break a proof.
 pub fn Scenario.is_complete(self, league: League) -> Bool {
+  claim result == @settles(league)
+
   @scores.size == league.schedule.size and every i, score in @scores {
     Int(score.home_wins) + score.away_wins == league.schedule[i].games
   }
@@ -72,7 +81,7 @@ pub fn Target.rival_limit(self, league: League) -> Int {
 
 // Whether the club reaches its goal with the target's wins, or with fewer.
 pub spec fn Scenario.reaches_within(self, league: League, target: Target) -> Bool {
-  @is_complete(league)
+  @settles(league)
     and @new_wins(league, target.club) <= target.wins
     and @reaches(league, target.club, target.goal)
 }
@@ -80,7 +89,7 @@ pub spec fn Scenario.reaches_within(self, league: League, target: Target) -> Boo
 pub fn Scenario.meets(self, league: League, target: Target) -> Bool {
   require target.club < league.teams.size
   claim result
-    == (@is_complete(league)
+    == (@settles(league)
       and @new_wins(league, target.club) == target.wins
       and @reaches(league, target.club, target.goal))
 
@@ -94,7 +103,7 @@ pub fn Scenario.meets(self, league: League, target: Target) -> Bool {
 
 // A team can't win more games than it plays.
 pub proof fn wins_fit_in_games(league: League, scenario: Scenario, team: TeamId, count: Int) {
-  require scenario.is_complete(league), 0 <= count <= league.schedule.size
+  require scenario.settles(league), 0 <= count <= league.schedule.size
   claim wins_in_first(league.schedule, scenario.scores, count, team)
     <= league.schedule[..count].sum(series => series.games_of(team))
 }

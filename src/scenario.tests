@@ -13,6 +13,11 @@ test "a game can't have two winners, or none, or be left out" {
   expect not scenario_of([(1, 1)]).is_complete(three_teams())
 }
 
+test "results that leave a game unplayed meet no target" {
+  unfinished = scenario_of([(2, 0), (0, 0)])
+  expect not unfinished.meets(three_teams(), Target { club: 0, goal: :alone, wins: 2 })
+}
+
 test "the totals add home and away wins to the standings" {
   expect scenario_of([(1, 1), (0, 1)]).totals(three_teams()) == [7, 7, 4]
 }

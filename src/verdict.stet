@@ -27,7 +27,7 @@ pub fn decide(league: League, club: TeamId) -> Verdict {
 
   // The fans are never told to give up on a finish that some set of results would give them.
   claim every scenario: Scenario {
-    if scenario.is_complete(league) {
+    if scenario.settles(league) {
       (if scenario.reaches(league, club, :at_least_level) { result is not :out(_) })
         and (if scenario.reaches(league, club, :alone) { result is :alone(_, _) })
     }
@@ -59,9 +59,9 @@ fn search(league: League, club: TeamId, goal: Goal) -> Prospect {
     :reached(scenario) => Plan { wins: win_all.wins, scenario }
     :blocked(rivals) => {
       prove every scenario: Scenario {
-        if scenario.is_complete(league) { not scenario.reaches(league, club, goal) }
+        if scenario.settles(league) { not scenario.reaches(league, club, goal) }
       } by {
-        if scenario.is_complete(league) {
+        if scenario.settles(league) {
           // No scenario gives the club more wins than the target that was just blocked.
           wins_fit_in_games(league, scenario, club, league.schedule.size)
         }
@@ -87,14 +87,14 @@ fn search(league: League, club: TeamId, goal: Goal) -> Prospect {
 }
 
 spec fn Plan.works(self, league: League, club: TeamId, goal: Goal) -> Bool {
-  @scenario.is_complete(league)
+  @scenario.settles(league)
     and @scenario.new_wins(league, club) == @wins
     and @scenario.reaches(league, club, goal)
 }
 
 spec fn needs_at_least(league: League, club: TeamId, goal: Goal, wins: Int) -> Bool {
   every scenario: Scenario {
-    if scenario.is_complete(league) and scenario.reaches(league, club, goal) {
+    if scenario.settles(league) and scenario.reaches(league, club, goal) {
       scenario.new_wins(league, club) >= wins
     }
   }
@@ -112,6 +112,6 @@ spec fn Plan.is_cheapest_tie(self, league: League, club: TeamId) -> Bool {
 // goal.
 spec fn proves_impossible(rivals: Group, league: League, club: TeamId, goal: Goal) -> Bool {
   rivals.outpaces(league, club, goal) and every scenario: Scenario {
-    if scenario.is_complete(league) { not scenario.reaches(league, club, goal) }
+    if scenario.settles(league) { not scenario.reaches(league, club, goal) }
   }
 }
