@@ -5,9 +5,13 @@ import ./average { Average }
 import ./league { Goal, League, Series, TeamId }
 import ./rivals { Group }
 import ./scenario { Scenario, Score }
-import ./verdict { Plan, Verdict }
+import ./verdict { Plan, Verdict, is_fewest, is_possible, proves_impossible }
 
 pub fn describe(league: League, club: TeamId, verdict: Verdict) -> Text {
+  require club < league.teams.size
+  proved require verdict.is_right(league, club)
+  claim result.starts_with("{league.teams[club].name}: {true_answer(league, club)}.\n")
+
   report = Report { league, club }
   sections: List<Text> = match verdict {
     :out(rivals) => [
@@ -37,6 +41,17 @@ pub fn describe(league: League, club: TeamId, verdict: Verdict) -> Text {
   sections.join("\n")
 }
 
+// What the first line has to say, going by every set of results and not by the verdict.
+spec fn true_answer(league: League, club: TeamId) -> Str {
+  if is_possible(league, club, :alone) {
+    "can still finish first alone"
+  } else if is_possible(league, club, :at_least_level) {
+    "can still finish level at the top, but not first alone"
+  } else {
+    "out of the race, and can't even finish level at the top"
+  }
+}
+
 type Report { league: read League, club: TeamId }
 
 fn Report.name(self, team: TeamId) -> Str { @league.teams[team].name }
@@ -49,6 +64,9 @@ fn Report.headline(self, answer: Str) -> Text {
 }
 
 fn Report.fewest_wins(self, alone: Size?, at_least_level: Size?) -> Text {
+  proved require is_fewest(alone, @league, @club, :alone)
+  proved require is_fewest(at_least_level, @league, @club, :at_least_level)
+
   "Fewest wins needed, if the other results go the club's way:\n" + indented_table(
     [
       ["To finish first alone", @needed(alone)],
@@ -63,6 +81,9 @@ fn Report.needed(self, wins: Size?) -> Text {
 }
 
 fn Report.scenario(self, finish: Str, plan: Plan) -> Text {
+  proved require (finish == "first alone" and plan.is_cheapest(@league, @club, :alone))
+    or (finish == "level at the top" and plan.is_cheapest_tie(@league, @club))
+
   "One way to finish {finish}, with {counted(plan.wins, "more win")}:\n"
     + "{@results(plan.scenario)}\n{@final_table(plan.scenario)}"
 }
@@ -104,6 +125,8 @@ fn Report.final_table(self, scenario: Scenario) -> Text {
 }
 
 fn Report.proof_against(self, goal: Goal, rivals: Group) -> Text {
+  proved require proves_impossible(rivals, @league, @club, goal)
+
   (title, comparison) = match goal {
     :at_least_level => ("Why the club is out", "beats")
     :alone => ("Why the club can't finish first alone", "matches")

@@ -12,9 +12,8 @@ pub type Verdict =
   | level_at_best(tie: Plan, rivals: Group)
   | alone(plan: Plan, tie: Plan?)  // `tie` is there if finishing level takes fewer wins.
 
-pub fn decide(league: League, club: TeamId) -> Verdict {
-  require club < league.teams.size
-  claim match result {
+pub spec fn Verdict.is_right(self, league: League, club: TeamId) -> Bool {
+  match self {
     :out(rivals) => proves_impossible(rivals, league, club, :at_least_level)
     :level_at_best(tie, rivals) =>
       tie.is_cheapest_tie(league, club) and proves_impossible(rivals, league, club, :alone)
@@ -24,6 +23,11 @@ pub fn decide(league: League, club: TeamId) -> Verdict {
     :alone(plan, none) =>
       plan.is_cheapest(league, club, :alone) and plan.is_cheapest(league, club, :at_least_level)
   }
+}
+
+pub fn decide(league: League, club: TeamId) -> Verdict {
+  require club < league.teams.size
+  claim result.is_right(league, club)
 
   // The fans are never told to give up on a finish that some set of results would give them.
   claim every scenario: Scenario {
@@ -100,17 +104,29 @@ spec fn needs_at_least(league: League, club: TeamId, goal: Goal, wins: Int) -> B
   }
 }
 
-spec fn Plan.is_cheapest(self, league: League, club: TeamId, goal: Goal) -> Bool {
+pub spec fn is_possible(league: League, club: TeamId, goal: Goal) -> Bool {
+  any scenario: Scenario {
+    scenario.settles(league) and scenario.reaches(league, club, goal)
+  }
+}
+
+// That many wins can be enough, and fewer never are. With none, no number is enough.
+pub spec fn is_fewest(wins: Size?, league: League, club: TeamId, goal: Goal) -> Bool {
+  count = wins else return not is_possible(league, club, goal)
+  any plan: Plan { plan.wins == count and plan.is_cheapest(league, club, goal) }
+}
+
+pub spec fn Plan.is_cheapest(self, league: League, club: TeamId, goal: Goal) -> Bool {
   @works(league, club, goal) and needs_at_least(league, club, goal, @wins)
 }
 
-spec fn Plan.is_cheapest_tie(self, league: League, club: TeamId) -> Bool {
+pub spec fn Plan.is_cheapest_tie(self, league: League, club: TeamId) -> Bool {
   @is_cheapest(league, club, :at_least_level) and not @scenario.reaches(league, club, :alone)
 }
 
 // The group's average is too high for the club's best total, and no set of results reaches the
 // goal.
-spec fn proves_impossible(rivals: Group, league: League, club: TeamId, goal: Goal) -> Bool {
+pub spec fn proves_impossible(rivals: Group, league: League, club: TeamId, goal: Goal) -> Bool {
   rivals.outpaces(league, club, goal) and every scenario: Scenario {
     if scenario.settles(league) { not scenario.reaches(league, club, goal) }
   }
