@@ -3,7 +3,7 @@
 import unicode
 import ./average { Average }
 import ./league { Goal, League, Series, TeamId }
-import ./rivals { Group }
+import ./rivals { Group, outpacing_is_enough }
 import ./scenario { Scenario, Score }
 import ./verdict { Plan, Verdict, is_fewest, is_possible, proves_impossible }
 
@@ -125,7 +125,12 @@ fn Report.final_table(self, scenario: Scenario) -> Text {
 }
 
 fn Report.proof_against(self, goal: Goal, rivals: Group) -> Text {
+  require @club < @league.teams.size
   proved require proves_impossible(rivals, @league, @club, goal)
+  proved require goal == :at_least_level or is_possible(@league, @club, :at_least_level)
+
+  // While a tie is possible, the average can only match the club's best total.
+  proof outpacing_is_enough(rivals, @league, @club, :at_least_level)
 
   (title, comparison) = match goal {
     :at_least_level => ("Why the club is out", "beats")
@@ -133,25 +138,47 @@ fn Report.proof_against(self, goal: Goal, rivals: Group) -> Text {
   }
 
   members = rivals.members()
-  shared_games = rivals.shared_games(@league)
-  total = rivals.wins(@league) + shared_games
-  conclusion = "which {comparison} the club's best total of {@league.best_total(@club)}.\n"
+  total = rivals.wins(@league) + rivals.shared_games(@league)
+  average = Average.of(total, members.size)
+  conclusion = @conclusion(average.rounded_up(), comparison)
   if members is [leader] {
-    return "{title}:\n  One rival, {@name(leader)}, already has {counted(total, "win")}, {conclusion}"
+    return "{title}:\n  One rival, {@name(leader)}, already has {conclusion}"
   }
 
+  "{title}:\n{indented_table(@sum_rows(rivals, total), [:left, :right])}\n"
+    + "  These {members.size} rivals must average at least {total} / {members.size} = {average.text()}.\n"
+    + "  So one of them reaches {conclusion}"
+}
+
+fn Report.sum_rows(self, rivals: Group, total: Int) -> List<List<Text>> {
+  require rivals.is_member.size == @league.teams.size
+
+  spec members = rivals.members_below(@league.teams.size)
+  spec games = rivals.games_among(@league)
+  proved require total == members.sum(team => @league.wins_of(team)) + games
+  claim result.size == members.size + 2
+  claim every i, team in members {
+    result[i] == ["Wins so far for {@league.teams[team].name}", "{@league.wins_of(team)}"]
+  }
+
+  claim result[members.size][1] == "{games}", result[members.size + 1][1] == "{total}"
+
   var rows = List<List<Text>>()
-  for team in members {
+  for team in rivals.members() {
     rows.push(["Wins so far for {@name(team)}", "{@league.teams[team].wins}"])
   }
 
-  rows.push(["Games left among them", "{shared_games}"])
+  rows.push(["Games left among them", "{rivals.shared_games(@league)}"])
   rows.push(["Their total, at least", "{total}"])
+  rows
+}
 
-  average = Average.of(total, members.size)
-  "{title}:\n{indented_table(rows, [:left, :right])}\n"
-    + "  These {members.size} rivals must average at least {total} / {members.size} = {average.text()}.\n"
-    + "  So one of them reaches {counted(average.rounded_up(), "win")}, {conclusion}"
+fn Report.conclusion(self, wins: Int, comparison: Str) -> Text {
+  spec best = @league.wins_of(@club) + @league.games_to_play(@club)
+  proved require (comparison == "beats" and wins > best)
+    or (comparison == "matches" and wins == best)
+
+  "{counted(wins, "win")}, which {comparison} the club's best total of {@league.best_total(@club)}.\n"
 }
 
 // Unlike `with_noun`, this writes the number without commas, as the tables do.

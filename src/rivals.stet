@@ -1,7 +1,7 @@
 // The arithmetic that rules a club out. Someone in a group of rivals has to win each game inside
 // the group, so its total has a floor, and at least one of its members reaches the average.
 import ./league { Goal, League, Series, TeamId }
-import ./scenario { Scenario, Target, wins_in_first }
+import ./scenario { Scenario, Target, wins_fit_in_games, wins_in_first }
 
 // It has a flag for each team in the league.
 pub data Group { is_member: List<Bool> }
@@ -29,7 +29,7 @@ pub fn Group.members(self) -> List<TeamId> {
   members
 }
 
-spec fn Group.members_below(self, end: Int) -> List<Int> {
+pub spec fn Group.members_below(self, end: Int) -> List<Int> {
   decreases end
   claim every team in result { 0 <= team < end and @has(team) }
 
@@ -135,6 +135,27 @@ pub spec fn Group.outpaces(self, league: League, club: TeamId, goal: Goal) -> Bo
   @is_member.size == league.teams.size and members.size > 0 and not @has(club) and match goal {
     :at_least_level => total > members.size * best
     :alone => total > members.size * (best - 1)
+  }
+}
+
+// That arithmetic is a proof by itself, however the group was found.
+pub proof fn outpacing_is_enough(group: Group, league: League, club: TeamId, goal: Goal) {
+  require club < league.teams.size
+  claim every scenario: Scenario {
+    if group.outpaces(league, club, goal) and scenario.settles(league) {
+      not scenario.reaches(league, club, goal)
+    }
+  } by {
+    if scenario.reaches(league, club, goal) {
+      wins_fit_in_games(league, scenario, club, league.schedule.size)
+      total_is_capped(group, league, scenario, Target {
+        club,
+        goal,
+        wins: league.games_to_play(club),
+      })
+
+      new_wins_have_a_floor(group, league, scenario, club, league.schedule.size)
+    }
   }
 }
 
