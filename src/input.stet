@@ -42,6 +42,8 @@ pub fn Problem.message(self) -> Text {
 }
 
 pub fn parse(bytes: [u8]) -> League {
+  claim never panics
+
   var reader = Reader {}, number = 0
   for line in (bytes.strip_prefix(byte_order_mark) else bytes).split('\n') {
     number += 1
@@ -68,6 +70,9 @@ type Reader {
   schedule: List<Series> = [],
   game_count: Int = 0,
 }
+  claim every _, team in @ids_by_key { team < @teams.size }
+  claim every series in @schedule { series.home < @teams.size and series.away < @teams.size }
+  claim @game_count == @schedule.sum(series => series.games), @game_count <= max_games
 
 fn Reader.read_line(edit self, bytes: [u8]) {
   line = tidy_spaces(bytes.utf8() else fail Problem.not_utf8)
@@ -106,8 +111,8 @@ fn Reader.add_series(edit self, line: Str) {
   if home == away { fail Problem.plays_itself(home_name) }
 
   games = parse_count(count else "1")
+  if @game_count + games > max_games { fail Problem.too_many_games }
   @game_count += games
-  if @game_count > max_games { fail Problem.too_many_games }
   @schedule.push(Series { home, away, games })
 }
 

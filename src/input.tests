@@ -61,6 +61,11 @@ test "a count is a whole number that fits" {
   expect_problem("[standings]\nA: 1\nB: 2\n[games]\nA vs B: {count}", 5, :bad_count(count))
 }
 
+test "the games on several lines can add up to exactly the limit" {
+  text = "[standings]\nT0: 4294967295\nT1: 0\n[games]\nT0 vs T1: 4294967294\nT1 vs T0"
+  expect parse(text) == league_of([4_294_967_295, 0], [(0, 1, 4_294_967_294), (1, 0, 1)])
+}
+
 test "damaged input never panics" (position: u16, new_byte: u8?) {
   var bytes = copy "# é\n[standings]\nA: 1\nB é: 2\n[games]\nA vs B é: 3\nB é vs A\n".bytes
   index = Int(position) % bytes.size
