@@ -1,6 +1,6 @@
 import ./audit
 import ./model
-import ./samples { SmallRace, league_of }
+import ./samples { SmallRace, league_of, tight_league }
 import ./verdict { decide }
 
 fn report_on(league: League, club: TeamId = 0) -> Text {
@@ -190,4 +190,9 @@ test "every line is true in each league of three with up to two wins each and th
       expect_true_report(league_of(wins, schedule), club: 1)
     }
   }
+}
+
+test "a full-sized league gets a verdict, and every line of its report adds up" (seed: u32) {
+  league = tight_league(seed)
+  _ = audit.read_back(league, 0, report_on(league))
 }

@@ -1,4 +1,5 @@
 // Leagues that several modules' tests use.
+import random
 import ./league { League, Series, Team }
 
 // The teams are named T0, T1 and so on, and each series is (home, away, games).
@@ -30,5 +31,32 @@ pub fn SmallRace.league(self) -> League {
     }
   }
 
+  league_of(wins, schedule)
+}
+
+// A close race of up to 30 teams, which is too large to try every set of results. Its standings are
+// worked back from a season that ends nearly level, and in which T0 wins most of its games or all.
+pub fn tight_league(seed: u32) -> League {
+  var rng = random.new(seed)
+  team_count = 2 + rng.below(29)
+  longest_series = [1, 4, 40_000_000][rng.below(3)]  // 99 of the longest nearly fill 32 bits.
+  is_unbeaten = rng.below(3) > 0
+
+  var wins = List.filled(team_count, 100 * longest_series), schedule = List<(Int, Int, Int)>()
+  for _ in 0..rng.below(100) {
+    home = rng.below(team_count)
+    away = (home + 1 + rng.below(team_count - 1)) % team_count
+    games = rng.below(longest_series + 1)
+    var home_wins = rng.below(games + 1)
+    if is_unbeaten and home == 0 { home_wins = games }
+    if is_unbeaten and away == 0 { home_wins = 0 }
+
+    wins[home] -= home_wins
+    wins[away] -= games - home_wins
+    schedule.push((home, away, games))
+  }
+
+  wins[rng.below(team_count)] += 1
+  wins[rng.below(team_count)] -= rng.below(2)
   league_of(wins, schedule)
 }

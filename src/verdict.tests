@@ -1,6 +1,6 @@
 import ./league { max_games }
 import ./model { Fewest }
-import ./samples { SmallRace, league_of }
+import ./samples { SmallRace, league_of, tight_league }
 
 fn fewest(league: League, club: TeamId) -> Fewest {
   match decide(league, club) {
@@ -39,4 +39,29 @@ test "a finished season is read off the table" {
 test "the largest numbers are exact" {
   league = league_of([max_games, max_games - 1], [(0, 1, max_games)])
   expect fewest(league, 0) == Fewest { at_least_level: 2_147_483_647, alone: 2_147_483_648 }
+}
+
+// Without this, a change to the samples could leave the tests that use them with only easy cases.
+test "the full-sized leagues have every verdict, and proofs that need many rivals" {
+  verdicts = List.filled_by(200, seed => decide(tight_league(u32(seed)), 0))
+  expect verdicts.count(found => found is :out(rivals) and rivals.members().size > 4) >= 10
+  expect verdicts.count(found => found is :level_at_best(_, rivals) and rivals.members().size > 4)
+    >= 10
+  expect verdicts.count(found => found is :alone(_, some(_))) >= 10
+  expect verdicts.count(found => found is :alone(_, none)) >= 10
+}
+
+test "a proof needs its last-placed rival" (seed: u32) {
+  league = tight_league(seed)
+  (rivals, limit) = match decide(league, 0) {
+    :out(group) => (group.members(), league.best_total(0))
+    :level_at_best(_, group) => (group.members(), league.best_total(0) - 1)
+    :alone(_, _) => return
+  }
+
+  ranked = rivals.sorted_by(team => -Int(league.teams[team].wins))
+  others = ranked[..ranked.size - 1]
+  inside = league.schedule.filter(series => others.has(series.home) and others.has(series.away))
+  expect others.sum(team => Int(league.teams[team].wins)) + inside.sum(series => Int(series.games))
+    <= others.size * limit
 }
