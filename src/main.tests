@@ -1,7 +1,12 @@
 // These tests run the real main on a simulated machine.
 import server/scenarios { CommandResult, run_command, start_command }
+import ./audit
+import ./league { League, Team }
+import ./model
+import ./samples { SmallRace }
 
 const river: [u8] = embed "../examples/river.txt"
+const readme: [u8] = embed "../README.md"
 
 fn with_tool(scene: fn()) {
   scenarios.run(main, autostart: false, files: [("river", river.utf8_lossy())], scene)
@@ -16,6 +21,42 @@ test "each verdict is an answer, and exits with 0" with scenarios {
   with_tool(() => {
     ran = run_command("{team} river")
     expect ran.exit_code == 0 and ran.stderr == "" and ran.stdout.lines()[0] == headline
+  })
+}
+
+// Some of these begin with another, and some look like a number, a result or a heading.
+const awkward_names: List<Text> = ["Red Kites", "Red", "1860", "Red (2), Östers", "[games] 東京"]
+
+test "from the file to the printed report, the club that's named gets a true answer" (
+  race: SmallRace,
+) {
+  plain = race.league()
+  teams = List.filled_by(plain.teams.size, i => Team { ..plain.teams[i], name: awkward_names[i] })
+  league = League { teams, schedule: plain.schedule }
+
+  var file = "[standings]\n"
+  for team in teams { file.add("{team.name}: {team.wins}\n") }
+  file.add("[games]\n")
+  for series in league.schedule {
+    count = if series.games == 1 { "" } else { ": {series.games}" }
+    file.add("{teams[series.home].name} vs {teams[series.away].name.upper_ascii()}{count}\n")
+  }
+
+  printed = answer(teams[race.club()].name.lower_ascii(), file)
+  expect audit.read_back(league, race.club(), printed) == model.fewest_wins(league, race.club())
+}
+
+test "the README's example is all that the command prints" with scenarios {
+  (_, some(rest)) = readme.utf8_lossy().cut_text("$ out/race Voles examples/river.txt\n")
+    else panic("the README has lost its example")
+  var shown = ""
+  for line in rest.lines() {
+    if not (line.is_empty() or line.starts_with("    ")) { break }
+    shown.add("{line.trim_prefix("    ")}\n")
+  }
+
+  with_tool(() => {
+    expect run_command("Voles river") == CommandResult { stdout: "{shown.trim_end()}\n" }
   })
 }
 

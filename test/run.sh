@@ -39,5 +39,10 @@ expect_text err "isn't one of the teams"
 expect_exit 2 "$PROGRAM" Otters missing
 expect_text err 'no such file or folder'
 
+if [ -c /dev/full ]; then
+  expect_exit 3 sh -c '"$PROGRAM" Otters league > /dev/full'
+  expect_text err 'the output is incomplete'
+fi
+
 expect_exit 0 "$PROGRAM" --help
 expect_text out usage
