@@ -83,6 +83,32 @@ test "a mistake is named, and no verdict is given" with scenarios {
   })
 }
 
+test "each kind of bad line has its own message" with scenarios {
+  (line, message) = each(
+    ("C", `expected a team and its wins, as in "Otters: 12"`),
+    ("C\u{7}: 1", "the line has a control character in it"),
+    ("C: D: 1", `"D: 1" isn't a whole number from 0 to 4,294,967,295`),
+    ("a: 1", `"a" is already in the standings`),
+    ("A vs B", "games go under the heading [games]"),
+    ("[games]\nA", `expected a game, as in "Otters vs Herons" or "Otters vs Herons: 3"`),
+    ("[games]\nvs A", `expected a game, as in "Otters vs Herons" or "Otters vs Herons: 3"`),
+    ("[games]\nA vs A", `"A" can't play against itself`),
+    ("[games]\nA vs B\nB vs A: 4294967295", "there are more than 4,294,967,295 games left"),
+  )
+  file = "# Skipped lines count too.\n\n[standings]\nA: 1\nB: 2\n{line}"
+  with_tool(() => {
+    expect run_command("A", input: file) == refusal(1, "line {file.lines().size}: {message}")
+  })
+}
+
+test "a file that isn't a league is refused at its first line" with scenarios {
+  with_tool(() => {
+    expect run_command("A", input: [0xff, 0xfe]) == refusal(1, "line 1: the line isn't UTF-8")
+    expect run_command("A", input: "Team,Wins")
+      == refusal(1, "line 1: expected the heading [standings] or [games]")
+  })
+}
+
 test "the help shows how to write a league" with scenarios {
   with_tool(() => {
     expect run_command("--help").stdout.contains("[standings]\n")
