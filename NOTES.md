@@ -30,3 +30,5 @@
 - A pair that's listed twice plays twice, even with the names swapped. Results keep the file's order.
 - Blank lines, and lines that begin with `#`, are skipped. Any other line that can't be read stops
   the command with its line number.
+- The file is UTF-8, and its lines end with LF or CR LF. A comment with another line ending inside
+  it, such as a lone CR, is refused, since it could hide a team or a game.

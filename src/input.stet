@@ -75,7 +75,9 @@ type Reader {
   claim @game_count == @schedule.sum(series => series.games), @game_count <= max_games
 
 fn Reader.read_line(edit self, bytes: [u8]) {
-  line = tidy_spaces(bytes.utf8() else fail Problem.not_utf8)
+  text = bytes.utf8() else fail Problem.not_utf8
+  line = tidy_spaces(text)
+  if line.starts_with("#") and looks_like_several_lines(text) { fail Problem.control_character }
   if line.is_empty() or line.starts_with("#") { return }
   if line.chars.any(char => char.is_unsafe_to_print()) { fail Problem.control_character }
 
@@ -118,6 +120,12 @@ fn Reader.add_series(edit self, line: Str) {
 
 fn Reader.id_of(self, name: Str) -> TeamId {
   @ids_by_key.get(name_key(name)) else fail Problem.unknown_team(name)
+}
+
+// An editor may start a new line at any of these, and show the rest of a comment as a team or a
+// game.
+fn looks_like_several_lines(text: Str) -> Bool {
+  unicode.trim(text).chars.any(char => char is '\r' | '\u{85}' | '\u{2028}' | '\u{2029}')
 }
 
 fn heading(line: Str) -> Section? {

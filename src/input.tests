@@ -47,6 +47,12 @@ test "mistakes in the standings" {
   expect parse([0xff]) fails BadLine { number: 1, problem: :not_utf8 }
 }
 
+test "a comment can't hide a rival behind a line ending that isn't LF" {
+  ending = each("\r", "\u{85}", "\u{2028}", "\u{2029}")
+  expect_problem("[standings]\nT0: 1\n# The leaders{ending}T1: 5", 3, :control_character)
+  expect parse("[standings]\n# Team\tWins{ending}\r\nT0: 1") == league_of([1], [])
+}
+
 test "mistakes in the games" {
   start = "[standings]\nA: 1\nB: 2\n[games]\n"
   expect_problem(start + each("A v B: 2", "A vs", "A vs B vs A", "C: 1"), 5, :expected_game)
