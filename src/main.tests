@@ -24,8 +24,8 @@ test "each verdict is an answer, and exits with 0" with scenarios {
   })
 }
 
-// Some of these begin with another, and some look like a number, a result or a heading.
-const awkward_names: List<Text> = ["Red Kites", "Red", "1860", "Red (2), Östers", "[games] 東京"]
+// Some of these begin with another, and some look like a number, a comment, a result or a heading.
+const awkward_names: List<Text> = ["Red Kites", "Red", "1860 #2", "Red (2), Östers", "[games] 東京"]
 
 test "from the file to the printed report, the club that's named gets a true answer" (
   race: SmallRace,
@@ -44,6 +44,15 @@ test "from the file to the printed report, the club that's named gets a true ans
 
   printed = answer(teams[race.club()].name.lower_ascii(), file)
   expect audit.read_back(league, race.club(), printed) == model.fewest_wins(league, race.club())
+}
+
+test "each club in the example gets a whole report" with scenarios {
+  league = input.parse(river)
+  club = each(0..5)
+  with_tool(() => {
+    printed = run_command("'{league.teams[club].name}' river").stdout
+    expect audit.read_back(league, club, printed) == model.fewest_wins(league, club)
+  })
 }
 
 test "the README's example is all that the command prints" with scenarios {
