@@ -179,10 +179,6 @@ proof fn total_is_capped(group: Group, league: League, scenario: Scenario, targe
   claim members.sum(team => league.wins_of(team))
       + group.new_wins(league, scenario, league.schedule.size)
     <= members.size * target.rival_limit(league)
-
-  prove every team in members { scenario.total(league, team) <= target.rival_limit(league) }
-  prove members.sum(team => scenario.total(league, team))
-    <= members.size * target.rival_limit(league)
 }
 
 // A series adds to the group just what its members won in it.
