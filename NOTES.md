@@ -9,6 +9,8 @@
 - **What decides the order?** Taken as total wins alone, with no tiebreakers or win percentages.
 - **Are there games against teams outside the race,** as with divisions? Taken as no: both sides of
   every game are in the standings, and every team there is a rival.
+- **Can a team's name begin with `#`?** Taken as no. A line such as `#1 Fans: 5` is a comment, so
+  that team is left out of the race, with no message unless a game names it second.
 
 ## Rules that must always hold
 1. Every scenario gives each remaining game exactly one winner.

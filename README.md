@@ -56,7 +56,8 @@ There are two other verdicts:
 The fewest wins are what the club needs if the other results go its way. They're no guarantee.
 
 Any verdict exits with 0. A mistake in the league or the team's name exits with 1, a wrong command
-line or an unreadable file with 2, and output that couldn't be written with 3.
+line or an unreadable file with 2, and output that couldn't be written with 3. A closed pipe, as
+after `| head`, ends it quietly with 141.
 
 ## How sure the answer is
 **Proved,** for any league and any verdict that's reached on it:
@@ -65,18 +66,34 @@ line or an unreadable file with 2, and output that couldn't be written with 3.
   So a club is never ruled out, or ruled out of finishing alone, while there's still a way.
 - No set of results gives the club a finish with fewer wins than the number that's found.
 - A scenario for finishing level is a real tie, in which the club isn't alone at the top.
-- An average is divided exactly, and rounded up to the right number of wins.
+- The report's first line names the club and the best finish that any set of results gives it:
+  alone, level or out.
+- The report's other sections are handed the right facts: the fewest wins for each finish, a
+  scenario that fits its title, and a group that rules the finish out.
+- The rows of a group's sum hold each rival's own wins, the games among them, and the total of those.
+- An average is divided exactly, and rounded up to the right number of wins. That number is said to
+  beat the club's best total only if it's higher, and to match it only if it's equal.
 
-**Checked on every run.** The flow that finds scenarios and groups isn't proved. Each of its answers
-is checked, and the command stops with no verdict if one is wrong. The proofs about verdicts rest on
-these checks, and show that none is skipped:
+It's also proved that nothing in a file can crash the code that reads it as a league, as long as
+memory lasts.
+
+**Checked on every run.** The flow that finds scenarios and groups isn't proved, and nor is the
+trimming of a group to its leaders. Each of their answers is checked, and the command stops with no
+verdict if one is wrong. The proofs above rest on these checks. They show that none is skipped, and
+that an answer passes only if:
 
 - A scenario gives each remaining game exactly one winner, gives the club the stated number of wins,
   and has no rival ahead of it, or level with it if it's to finish alone.
 - A group has only rivals in it, and its exact average is too high for the finish that it rules out.
 
-**Only tested:** reading the file, putting the verdict and its numbers into words, and that the
-flow's answers pass their checks. Verdicts are compared with trying every set of results in
-thousands of small leagues, and printed scenarios and proofs are read back and added up again.
-The proofs and the checks share one definition of "each game has exactly one winner", so that
-definition is only tested too.
+**Only tested,** since this is where the proofs stop:
+
+- That the league that's read is the one in the file, and the club is the one that was named.
+- That the checks always pass, so that there is a verdict, and that a group is trimmed as far as it
+  should be. This is tried on close races of up to 30 teams, some with billions of wins.
+- The report below its first line: which sections it has, and how their facts are written out. That
+  includes the list of results, the final table and the average's fraction.
+- Printing the report, the messages for mistakes, and the exit codes.
+
+The tests read every line of a report back and add it up again, with none of the program's code. In
+thousands of small leagues, they also compare the answer with trying every set of results.
