@@ -53,6 +53,10 @@ test "a comment can't hide a rival behind a line ending that isn't LF" {
   expect parse("[standings]\n# Team\tWins{ending}\r\nT0: 1") == league_of([1], [])
 }
 
+test "a rival whose name begins with # isn't taken for a comment" {
+  expect parse("[standings]\nOtters: 1\n#1 Fans: 5") fails BadLine { number: 3, .. }
+}
+
 test "mistakes in the games" {
   start = "[standings]\nA: 1\nB: 2\n[games]\n"
   expect_problem(start + each("A v B: 2", "A vs", "A vs B vs A", "C: 1"), 5, :expected_game)
