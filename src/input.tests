@@ -57,6 +57,20 @@ test "a rival whose name begins with # isn't taken for a comment" {
   expect parse("[standings]\nOtters: 1\n#1 Fans: 5") fails BadLine { number: 3, .. }
 }
 
+test "a rival is in the race or its line is refused, however its name begins" {
+  for first in 0x21..=0x7e {
+    for second in 0x21..=0x7e {
+      name = "{Char(u8(first))}{Char(u8(second))}1 Fans"
+      league = parse("[standings]\nOtters: 1\n{name}: 5") catch bad {
+        expect bad.number == 3 and (name.starts_with("#") or name.has(':'))
+        continue
+      }
+
+      expect league.teams == [Team { name: "Otters", wins: 1 }, Team { name, wins: 5 }]
+    }
+  }
+}
+
 test "mistakes in the games" {
   start = "[standings]\nA: 1\nB: 2\n[games]\n"
   expect_problem(start + each("A v B: 2", "A vs", "A vs B vs A", "C: 1"), 5, :expected_game)
