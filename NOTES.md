@@ -9,8 +9,8 @@
 - **What decides the order?** Taken as total wins alone, with no tiebreakers or win percentages.
 - **Are there games against teams outside the race,** as with divisions? Taken as no: both sides of
   every game are in the standings, and every team there is a rival.
-- **Can a team's name begin with `#`?** Taken as no. A line such as `#1 Fans: 5` is a comment, so
-  that team is left out of the race, with no message unless a game names it second.
+- **Can a team's name begin with `#`?** Taken as no. In the standings, a line such as `#1 Fans: 5`
+  could be a team or a comment, so it's refused. Allowing it would make `#Otters: 12` a team too.
 
 ## Rules that must always hold
 1. Every scenario gives each remaining game exactly one winner.
@@ -30,7 +30,7 @@
   the word "vs" in it.
 - A team has to be in the standings, once, before a game names it.
 - A pair that's listed twice plays twice, even with the names swapped. Results keep the file's order.
-- Blank lines, and lines that begin with `#`, are skipped. Any other line that can't be read stops
-  the command with its line number.
+- Blank lines, and lines that begin with `#`, are skipped. In the standings, a comment that has a
+  colon needs a space after its `#`. A line that can't be read stops the command with its number.
 - The file is UTF-8, and its lines end with LF or CR LF. A comment with another line ending inside
   it, such as a lone CR, is refused, since it could hide a team or a game.

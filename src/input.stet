@@ -17,6 +17,7 @@ pub type Problem =
   | expected_heading
   | expected_team
   | expected_game
+  | team_or_comment
   | game_in_standings
   | bad_count(Text)
   | repeated_team(Text)
@@ -31,6 +32,8 @@ pub fn Problem.message(self) -> Text {
     :expected_heading => "expected the heading [standings] or [games]"
     :expected_team => `expected a team and its wins, as in "Otters: 12"`
     :expected_game => `expected a game, as in "Otters vs Herons" or "Otters vs Herons: 3"`
+    :team_or_comment =>
+      "a team's name can't begin with #, and a comment here needs a space after it"
     :game_in_standings => "games go under the heading [games]"
     :bad_count(text) =>
       "\"{text}\" isn't a whole number from 0 to {Int(u32.max_value()).with_commas()}"
@@ -78,6 +81,7 @@ fn Reader.read_line(edit self, bytes: [u8]) {
   text = bytes.utf8() else fail Problem.not_utf8
   line = tidy_spaces(text)
   if line.starts_with("#") and looks_like_several_lines(text) { fail Problem.control_character }
+  if @section == :standings and could_be_team_or_comment(line) { fail Problem.team_or_comment }
   if line.is_empty() or line.starts_with("#") { return }
   if line.chars.any(char => char.is_unsafe_to_print()) { fail Problem.control_character }
 
@@ -126,6 +130,12 @@ fn Reader.id_of(self, name: Str) -> TeamId {
 // game.
 fn looks_like_several_lines(text: Str) -> Bool {
   unicode.trim(text).chars.any(char => char is '\r' | '\u{85}' | '\u{2028}' | '\u{2029}')
+}
+
+// Skipping a line such as "#1 Fans: 5" could leave a rival out of the race.
+fn could_be_team_or_comment(line: Str) -> Bool {
+  (first_word, _) = line.cut(' ')
+  line.starts_with("#") and line.has(':') and first_word.chars.any(char => char != '#')
 }
 
 fn heading(line: Str) -> Section? {

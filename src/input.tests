@@ -54,7 +54,12 @@ test "a comment can't hide a rival behind a line ending that isn't LF" {
 }
 
 test "a rival whose name begins with # isn't taken for a comment" {
-  expect parse("[standings]\nOtters: 1\n#1 Fans: 5") fails BadLine { number: 3, .. }
+  expect_problem("[standings]\nOtters: 1\n#1 Fans: 5", 3, :team_or_comment)
+}
+
+test "a comment needs a space after its # only where it could be a team" {
+  text = "#Week: 9\n[standings]\n#East\n## Week: 9\n# T2: 5\nT0: 1\nT1: 2\n[games]\n#T0 vs T1: 2"
+  expect parse(text) == league_of([1, 2], [])
 }
 
 test "a rival is in the race or its line is refused, however its name begins" {

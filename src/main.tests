@@ -98,6 +98,7 @@ test "each kind of bad line has its own message" with scenarios {
     ("C\u{7}: 1", "the line has a control character in it"),
     ("C: D: 1", `"D: 1" isn't a whole number from 0 to 4,294,967,295`),
     ("a: 1", `"a" is already in the standings`),
+    ("#1 Fans: 5", "a team's name can't begin with #, and a comment here needs a space after it"),
     ("A vs B", "games go under the heading [games]"),
     ("[games]\nA", `expected a game, as in "Otters vs Herons" or "Otters vs Herons: 3"`),
     ("[games]\nvs A", `expected a game, as in "Otters vs Herons" or "Otters vs Herons: 3"`),
