@@ -53,6 +53,14 @@ test "a comment can't hide a rival behind a line ending that isn't LF" {
   expect parse("[standings]\n# Team\tWins{ending}\r\nT0: 1") == league_of([1], [])
 }
 
+test "a word processor's line break can't hide a rival" {
+  expect_problem("[standings]\nT0: 1\n# The leaders\u{b}T1: 5", 3, :control_character)
+}
+
+test "a lone CR can't join a heading and a comment into a rival" {
+  expect_problem("[standings]\nT0: 1\n[games]\r# Week: 9", 3, :control_character)
+}
+
 test "a rival whose name begins with # isn't taken for a comment" {
   expect_problem("[standings]\nOtters: 1\n#1 Fans: 5", 3, :team_or_comment)
 }
