@@ -61,6 +61,25 @@ test "a lone CR can't join a heading and a comment into a rival" {
   expect_problem("[standings]\nT0: 1\n[games]\r# Week: 9", 3, :control_character)
 }
 
+// A league with a line of each kind, some of which would pass for a team if they were misread.
+const sample_lines: List<Text> = [
+  "[standings]",
+  "# Week: 9",
+  "Otters: 1",
+  "Red Kites: 2",
+  "[games]",
+  "# Left: 4",
+  "Otters vs Red Kites",
+  "Red Kites vs Otters: 3",
+]
+
+test "two lines are never read as one, whichever line ending is between them" {
+  ending = each("\u{b}", "\u{c}", "\r", "\u{85}", "\u{2028}", "\u{2029}")
+  number = each(1..sample_lines.size)
+  text = sample_lines[..number].join("\n") + ending + sample_lines[number..].join("\n")
+  expect_problem(text, number, :control_character)
+}
+
 test "a rival whose name begins with # isn't taken for a comment" {
   expect_problem("[standings]\nOtters: 1\n#1 Fans: 5", 3, :team_or_comment)
 }
