@@ -32,5 +32,5 @@
 - A pair that's listed twice plays twice, even with the names swapped. Results keep the file's order.
 - Blank lines, and lines that begin with `#`, are skipped. In the standings, a comment that has a
   colon needs a space after its `#`. A line that can't be read stops the command with its number.
-- The file is UTF-8, and its lines end with LF or CR LF. A comment with another line ending inside
-  it, such as a lone CR, is refused, since it could hide a team or a game.
+- The file is UTF-8, and its lines end with LF or CR LF. A line with another line ending inside it,
+  such as a lone CR or a vertical tab, is refused, since it could hide a team or invent one.

@@ -79,8 +79,9 @@ type Reader {
 
 fn Reader.read_line(edit self, bytes: [u8]) {
   text = bytes.utf8() else fail Problem.not_utf8
+  if looks_like_several_lines(text) { fail Problem.control_character }
+
   line = tidy_spaces(text)
-  if line.starts_with("#") and looks_like_several_lines(text) { fail Problem.control_character }
   if @section == :standings and could_be_team_or_comment(line) { fail Problem.team_or_comment }
   if line.is_empty() or line.starts_with("#") { return }
   if line.chars.any(char => char.is_unsafe_to_print()) { fail Problem.control_character }
@@ -126,10 +127,10 @@ fn Reader.id_of(self, name: Str) -> TeamId {
   @ids_by_key.get(name_key(name)) else fail Problem.unknown_team(name)
 }
 
-// An editor may start a new line at any of these, and show the rest of a comment as a team or a
-// game.
+// An editor or a terminal may start a new line at any of these, and so show a different league.
 fn looks_like_several_lines(text: Str) -> Bool {
-  unicode.trim(text).chars.any(char => char is '\r' | '\u{85}' | '\u{2028}' | '\u{2029}')
+  unicode.trim(text).chars
+    .any(char => char is '\u{b}' | '\u{c}' | '\r' | '\u{85}' | '\u{2028}' | '\u{2029}')
 }
 
 // Skipping a line such as "#1 Fans: 5" could leave a rival out of the race.
