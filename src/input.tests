@@ -80,6 +80,16 @@ test "two lines are never read as one, whichever line ending is between them" {
   expect_problem(text, number, :control_character)
 }
 
+test "the byte-order mark of a second file doesn't turn its comment into a rival" {
+  standings = "\u{feff}[standings]\r\nT0: 1\r\nT1: 0\r\n"
+  games = "\u{feff}# Week: 9\r\n[games]\r\nT0 vs T1\r\n"
+  expect parse(standings + games) == league_of([1, 0], [(0, 1, 1)])
+}
+
+test "a zero-width space doesn't make a club its own rival" {
+  expect_problem("[standings]\nT0: 1\nT0\u{200b}: 2", 3, :repeated_team("T0\u{200b}"))
+}
+
 test "a rival whose name begins with # isn't taken for a comment" {
   expect_problem("[standings]\nOtters: 1\n#1 Fans: 5", 3, :team_or_comment)
 }
