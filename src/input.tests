@@ -90,6 +90,38 @@ test "a zero-width space doesn't make a club its own rival" {
   expect_problem("[standings]\nT0: 1\nT0\u{200b}: 2", 3, :repeated_team("T0\u{200b}"))
 }
 
+const invisibles: List<Text> = [
+  "\u{ad}",
+  "\u{200b}",
+  "\u{200d}",
+  "\u{2060}",
+  "\u{fe0f}",
+  "\u{feff}",
+]
+
+test "a file with an invisible character is read as it looks, or refused at that line" {
+  invisible = each(invisibles)
+  text = sample_lines.join("\n")
+  for at in 0..=text.size {
+    var league = parse("{text[..at]}{invisible}{text[at..]}") catch bad {
+      expect bad.number == 1 + text[..at].count("\n")
+      continue
+    }
+
+    for edit team in league.teams { team.name = team.name.replace(invisible, "") }
+    expect league == parse(text)
+  }
+}
+
+test "no invisible character makes a mistake pass for a team" {
+  invisible = each(invisibles)
+  line = each("Red  Kites : 3", "Otters vs. Red Kites: 3", " : 3")
+  for at in 0..=line.size {
+    text = "[standings]\nRed Kites: 2\n{line[..at]}{invisible}{line[at..]}"
+    expect parse(text) fails BadLine { number: 3, .. }
+  }
+}
+
 test "a rival whose name begins with # isn't taken for a comment" {
   expect_problem("[standings]\nOtters: 1\n#1 Fans: 5", 3, :team_or_comment)
 }
