@@ -26,8 +26,8 @@
   finishing alone.
 - A proof keeps just the leading rivals that it needs from the group that the flow finds. A smaller
   group may exist.
-- Names match whatever their case and spacing. A name can't have a colon, a control character or
-  the word "vs" in it.
+- Names match whatever their case, spacing and invisible characters, except that the Turkish ı and İ
+  match only themselves. A name can't have a colon, a control character or the word "vs" in it.
 - A team has to be in the standings, once, before a game names it.
 - A pair that's listed twice plays twice, even with the names swapped. Results keep the file's order.
 - Blank lines, and lines that begin with `#`, are skipped. In the standings, a comment that has a

@@ -81,7 +81,7 @@ fn Reader.read_line(edit self, bytes: [u8]) {
   text = bytes.utf8() else fail Problem.not_utf8
   if looks_like_several_lines(text) { fail Problem.control_character }
 
-  line = tidy_spaces(text)
+  line = tidy_spaces(unicode.trim_where(text, char => char.is_space() or is_invisible(char)))
   if @section == :standings and could_be_team_or_comment(line) { fail Problem.team_or_comment }
   if line.is_empty() or line.starts_with("#") { return }
   if line.chars.any(char => char.is_unsafe_to_print()) { fail Problem.control_character }
@@ -100,10 +100,10 @@ fn Reader.read_line(edit self, bytes: [u8]) {
 fn Reader.add_team(edit self, line: Str) {
   (before_colon, count) = line.cut(':')
   [name] = sides(before_colon) else fail Problem.game_in_standings
-  if name.is_empty() { fail Problem.expected_team }
+  key = name_key(name)
+  if key.is_empty() { fail Problem.expected_team }
   wins = parse_count(count else fail Problem.expected_team)
 
-  key = name_key(name)
   if @ids_by_key.has(key) { fail Problem.repeated_team(name) }
   @ids_by_key[key] = @teams.size
   @teams.push(Team { name, wins })
@@ -148,7 +148,7 @@ fn heading(line: Str) -> Section? {
 fn sides(text: Str) -> List<Text> {
   var names: List<Text> = [""]
   for word in text.words() {
-    if word.trim_suffix(".").equals_no_case_ascii("vs") {
+    if visible(word).trim_suffix(".").equals_no_case_ascii("vs") {
       names.push("")
     } else {
       edit name = names[names.size - 1]
@@ -166,7 +166,22 @@ fn parse_count(text: Str) -> u32 {
   u32.of(number) else fail Problem.bad_count(digits)
 }
 
-fn name_key(name: Str) -> Text { unicode.name_key(tidy_spaces(name)) }
+fn name_key(name: Str) -> Text { unicode.name_key(tidy_spaces(visible(name))) }
+
+// This is only for comparing. A name keeps its invisible characters, which some scripts need.
+fn visible(text: Str) -> Text {
+  var shown = ""
+  for char in text.chars {
+    if not is_invisible(char) { shown.push_char(char) }
+  }
+
+  shown
+}
+
+// A mark that changes the text's direction doesn't count, since it changes what a reader sees.
+fn is_invisible(char: Char) -> Bool {
+  unicode.is_default_ignorable(char) and not char.is_unsafe_to_print()
+}
 
 // Leaves one plain space between words. A table that's pasted from the web has tabs and no-break
 // spaces.
