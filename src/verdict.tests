@@ -65,3 +65,8 @@ test "a proof needs its last-placed rival" (seed: u32) {
   expect others.sum(team => Int(league.teams[team].wins)) + inside.sum(series => Int(series.games))
     <= others.size * limit
 }
+
+test "on a last day with 28 rivals level, one game between two of them is the proof" {
+  league = league_of(List.filled(29, 10), List.filled_by(14, i => (1 + i, 15 + i, 1)))
+  expect decide(league, 0) is :out(rivals) and rivals.members().size == 2
+}
