@@ -1,6 +1,6 @@
 import ./league { max_games }
 import ./model { Fewest }
-import ./samples { SmallRace, league_of, tight_league }
+import ./samples { Few, SmallRace, league_of, tight_league }
 
 fn fewest(league: League, club: TeamId) -> Fewest {
   match decide(league, club) {
@@ -51,19 +51,30 @@ test "the full-sized leagues have every verdict, and proofs that need many rival
   expect verdicts.count(found => found is :alone(_, none)) >= 10
 }
 
-test "a proof needs its last-placed rival" (seed: u32) {
-  league = tight_league(seed)
+fn expect_no_spare_rival(league: League) {
   (rivals, limit) = match decide(league, 0) {
     :out(group) => (group.members(), league.best_total(0))
     :level_at_best(_, group) => (group.members(), league.best_total(0) - 1)
     :alone(_, _) => return
   }
 
-  ranked = rivals.sorted_by(team => -Int(league.teams[team].wins))
-  others = ranked[..ranked.size - 1]
-  inside = league.schedule.filter(series => others.has(series.home) and others.has(series.away))
-  expect others.sum(team => Int(league.teams[team].wins)) + inside.sum(series => Int(series.games))
-    <= others.size * limit
+  for left_out in rivals {
+    others = rivals.filter(team => team != left_out)
+    wins = others.sum(team => Int(league.teams[team].wins))
+    inside = league.schedule.filter(series => others.has(series.home) and others.has(series.away))
+    expect wins + inside.sum(series => Int(series.games)) <= others.size * limit
+  }
+}
+
+test "a proof needs every rival that it names" (seed: u32) {
+  expect_no_spare_rival(tight_league(seed))
+}
+
+test "a proof needs every rival, even where many groups would do" (seed: u32, setback: Few) {
+  league = tight_league(seed)
+  var teams = league.teams
+  teams[0].wins -= min(u32(setback), teams[0].wins)
+  expect_no_spare_rival(League { teams, schedule: league.schedule })
 }
 
 test "on a last day with 28 rivals level, one game between two of them is the proof" {
