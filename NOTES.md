@@ -24,8 +24,8 @@
 - A team's wins, and the whole league's remaining games, can each be up to 4,294,967,295.
 - The scenario for a tie is shown only if a tie is the club's best finish, or takes fewer wins than
   finishing alone.
-- A proof keeps just the leading rivals that it needs from the group that the flow finds. A smaller
-  group may exist.
+- A proof needs every rival that it names: without any one of them, the average proves nothing. It
+  isn't always the smallest such group.
 - Names match whatever their case, spacing and invisible characters, except that the Turkish ı and İ
   match only themselves. A name can't have a colon, a control character or the word "vs" in it.
 - A team has to be in the standings, once, before a game names it.

@@ -78,7 +78,7 @@ It's also proved that nothing in a file can crash the code that reads it as a le
 memory lasts.
 
 **Checked on every run.** The flow that finds scenarios and groups isn't proved, and nor is the
-trimming of a group to its leaders. Each of their answers is checked, and the command stops with no
+trimming of spare rivals from a group. Each of their answers is checked, and the command stops with no
 verdict if one is wrong. The proofs above rest on these checks. They show that none is skipped, and
 that an answer passes only if:
 
@@ -89,8 +89,8 @@ that an answer passes only if:
 **Only tested,** since this is where the proofs stop:
 
 - That the league that's read is the one in the file, and the club is the one that was named.
-- That the checks always pass, so that there is a verdict, and that a group is trimmed as far as it
-  should be. This is tried on close races of up to 30 teams, some with billions of wins.
+- That the checks always pass, so that there is a verdict, and that a proof needs every rival that
+  it names. This is tried on close races of up to 30 teams, some with billions of wins.
 - The report below its first line: which sections it has, and how their facts are written out. That
   includes the list of results, the final table and the average's fraction.
 - Printing the report, the messages for mistakes, and the exit codes.

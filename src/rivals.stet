@@ -97,18 +97,26 @@ pub fn Group.rules_out(self, league: League, target: Target) -> Bool {
   is_too_many
 }
 
-// Keeps only as many of the leading members as it takes to rule out a club that wins all its games.
+// Keeps only the members that it takes to rule out a club that wins all its games.
 // A minimum cut also takes in rivals that add nothing to the argument.
 pub fn Group.shortened(self, league: League, win_all: Target) -> Group {
   require win_all.club < league.teams.size
   claim result.rules_out(league, win_all)
 
+  limit = win_all.rival_limit(league)
+  shorter = @fewest_leaders(league, limit).without_spare_members(league, limit)
+  if not shorter.rules_out(league, win_all) { panic("the shortened group failed its check") }
+  shorter
+}
+
+// Takes members from the top of the standings until they must average more than `limit`.
+fn Group.fewest_leaders(self, league: League, limit: Int) -> Group {
   leaders = @members().sorted_by(team => -Int(league.teams[team].wins))
   var ranks = Map<TeamId, Size>()
   for rank, team in leaders { ranks[team] = rank }
 
   // How far each member takes the group over its limit. A series counts once both its teams are in.
-  var excesses = leaders.map(team => league.teams[team].wins - win_all.rival_limit(league))
+  var excesses = leaders.map(team => league.teams[team].wins - limit)
   for series in league.schedule {
     if ranks.get(series.home) is some(home) and ranks.get(series.away) is some(away) {
       excesses[max(home, away)] += series.games
@@ -121,9 +129,38 @@ pub fn Group.shortened(self, league: League, win_all: Target) -> Group {
     kept += 1
   }
 
-  shorter = Group.of(league, leaders[..kept])
-  if not shorter.rules_out(league, win_all) { panic("the shortened group failed its check") }
-  shorter
+  Group.of(league, leaders[..kept])
+}
+
+// Drops the member that adds the least, for as long as the rest must average more than `limit`.
+fn Group.without_spare_members(self, league: League, limit: Int) -> Group {
+  var excess = @wins(league) + @shared_games(league) - @members().size * limit
+
+  // A member's share is how much the excess would fall without it.
+  var shares = league.teams.map(team => team.wins - limit)
+  var opponents = List.filled(league.teams.size, List<(TeamId, Int)>())
+  for series in league.schedule {
+    if @games_inside(series) == 0 { continue }
+    for (team, opponent) in [(series.home, series.away), (series.away, series.home)] {
+      shares[team] += series.games
+      opponents[team].push((opponent, series.games))
+    }
+  }
+
+  // Shares only fall, so a member's latest entry leaves the queue before its older ones.
+  var queue = Heap.of(@members().map(team => (shares[team], team)), (a, b) => a < b)
+  var is_member = @is_member
+  while queue.pop((a, b) => a < b) is some((share, team)) and share < excess {
+    if not is_member[team] { continue }
+    is_member[team] = false
+    excess -= share
+    for (opponent, games) in opponents[team] {
+      shares[opponent] -= games
+      queue.push((shares[opponent], opponent), (a, b) => a < b)
+    }
+  }
+
+  Group { is_member }
 }
 
 // The proof that the fans are shown: the members' average is above the club's best total, or for

@@ -29,6 +29,17 @@ awk 'BEGIN {
 "$PROGRAM" Club chain > out
 expect_text '20001 / 20000 = 1 1/20000'
 
+# Two rivals at the end of a chain are a proof by themselves. The 20,000 ahead of them are spare,
+# but after the first, each can be dropped only once its neighbor has been.
+awk 'BEGIN {
+  print "[standings]\nClub: 9\nLast: 7\nT0: 7"
+  for (i = 1; i <= 20000; i++) print "T" i ": " (8 + (i == 20000))
+  print "[games]\nLast vs T0: 5"
+  for (i = 1; i <= 20000; i++) print "T" (i - 1) " vs T" i
+}' > spares
+"$PROGRAM" Club spares > out
+expect_text 'These 2 rivals must average at least 19 / 2'
+
 # These are the largest numbers that a league can have.
 printf '[standings]\nA: 4294967295\nB: 4294967295\n[games]\nA vs B: 4294967295\n' > widest
 "$PROGRAM" A widest > out
