@@ -140,13 +140,13 @@ fn Report.proof_against(self, goal: Goal, rivals: Group) -> Text {
   members = rivals.members()
   total = rivals.wins(@league) + rivals.shared_games(@league)
   average = Average.of(total, members.size)
-  conclusion = @conclusion(average.rounded_up(), comparison)
+  conclusion = @conclusion(rivals, average.rounded_up(), comparison)
   if members is [leader] {
     return "{title}:\n  One rival, {@name(leader)}, already has {conclusion}"
   }
 
   "{title}:\n{indented_table(@sum_rows(rivals, total), [:left, :right])}\n"
-    + "  These {members.size} rivals must average at least {total} / {members.size} = {average.text()}.\n"
+    + "  These {members.size} rivals must average at least {division(total, members.size, average)}.\n"
     + "  So one of them reaches {conclusion}"
 }
 
@@ -173,12 +173,22 @@ fn Report.sum_rows(self, rivals: Group, total: Int) -> List<List<Text>> {
   rows
 }
 
-fn Report.conclusion(self, wins: Int, comparison: Str) -> Text {
+fn Report.conclusion(self, rivals: Group, wins: Int, comparison: Str) -> Text {
+  spec members = rivals.members_below(@league.teams.size)
+  spec total = members.sum(team => @league.wins_of(team)) + rivals.games_among(@league)
+  proved require (wins - 1) * members.size < total <= wins * members.size
+
   spec best = @league.wins_of(@club) + @league.games_to_play(@club)
   proved require (comparison == "beats" and wins > best)
     or (comparison == "matches" and wins == best)
 
   "{counted(wins, "win")}, which {comparison} the club's best total of {@league.best_total(@club)}.\n"
+}
+
+fn division(total: Size, count: Size, average: Average) -> Text {
+  proved require average.count == count, average.whole * count + average.remainder == total
+
+  "{total} / {count} = {average.text()}"
 }
 
 // Unlike `with_noun`, this writes the number without commas, as the tables do.
