@@ -73,8 +73,8 @@ pub spec fn Group.games_among(self, league: League) -> Int {
 pub fn Group.rules_out(self, league: League, target: Target) -> Bool {
   require target.club < league.teams.size
   claim if result { is_out_of_reach(league, target) }
-  claim if result and target.wins == league.games_left(target.club) {
-    @outpaces(league, target.club, target.goal)
+  claim if target.wins == league.games_to_play(target.club) {
+    result == @outpaces(league, target.club, target.goal)
   }
 
   if @is_member.size != league.teams.size or @has(target.club) { return false }
