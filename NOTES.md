@@ -11,6 +11,12 @@
   every game are in the standings, and every team there is a rival.
 - **Can a team's name begin with `#`?** Taken as no. In the standings, a line such as `#1 Fans: 5`
   could be a team or a comment, so it's refused. Allowing it would make `#Otters: 12` a team too.
+- **Must a file have a `[games]` heading?** Taken as no: without one, the season is over. So if it's
+  forgotten, and every game is written like `Otters v Herons: 2`, with no "vs", the games are read
+  as teams. Requiring the heading would catch that, and would refuse a plain final table.
+- **How short is a "short" proof?** Taken as one that needs every rival that it names: without any
+  one of them, the average proves nothing. A smaller group can still exist, but searching for the
+  smallest could take very long in a large league.
 
 ## Rules that must always hold
 1. Every scenario gives each remaining game exactly one winner.
@@ -24,8 +30,6 @@
 - A team's wins, and the whole league's remaining games, can each be up to 4,294,967,295.
 - The scenario for a tie is shown only if a tie is the club's best finish, or takes fewer wins than
   finishing alone.
-- A proof needs every rival that it names: without any one of them, the average proves nothing. It
-  isn't always the smallest such group.
 - Names match whatever their case, spacing and invisible characters, except that the Turkish ı and İ
   match only themselves. A name can't have a colon, a control character or the word "vs" in it.
 - A team has to be in the standings, once, before a game names it.

@@ -71,16 +71,17 @@ after `| head`, ends it quietly with 141.
 - The report's other sections are handed the right facts: the fewest wins for each finish, a
   scenario that fits its title, and a group that rules the finish out.
 - The rows of a group's sum hold each rival's own wins, the games among them, and the total of those.
-- An average is divided exactly, and rounded up to the right number of wins. That number is said to
-  beat the club's best total only if it's higher, and to match it only if it's equal.
+- A proof's division is exact, and the wins that it says a rival must reach are the group's average,
+  rounded up. That number is said to beat the club's best total only if it's higher, and to match it
+  only if it's equal.
 
 It's also proved that nothing in a file can crash the code that reads it as a league, as long as
 memory lasts.
 
 **Checked on every run.** The flow that finds scenarios and groups isn't proved, and nor is the
-trimming of spare rivals from a group. Each of their answers is checked, and the command stops with no
-verdict if one is wrong. The proofs above rest on these checks. They show that none is skipped, and
-that an answer passes only if:
+trimming of spare rivals from a group. Each of their answers is checked, and the command stops with
+no verdict if one is wrong. The proofs above rest on these checks. They show that none is skipped,
+and that an answer passes only if:
 
 - A scenario gives each remaining game exactly one winner, gives the club the stated number of wins,
   and has no rival ahead of it, or level with it if it's to finish alone.
@@ -92,7 +93,7 @@ that an answer passes only if:
 - That the checks always pass, so that there is a verdict, and that a proof needs every rival that
   it names. This is tried on close races of up to 30 teams, some with billions of wins.
 - The report below its first line: which sections it has, and how their facts are written out. That
-  includes the list of results, the final table and the average's fraction.
+  includes the list of results, the final table, the numbers that are divided and their fraction.
 - Printing the report, the messages for mistakes, and the exit codes.
 
 The tests read every line of a report back and add it up again, with none of the program's code. In
