@@ -119,6 +119,16 @@ test "a file that isn't a league is refused at its first line" with scenarios {
   })
 }
 
+const missing_heading = "the heading [games] is missing: "
+  + "list the remaining games under it, or leave it empty if none are left"
+
+test "a forgotten [games] heading doesn't put a live club out of the race" with scenarios {
+  file = "[standings]\nOtters: 12\nHerons: 14\n\nOtters v Herons: 3\n"
+  with_tool(() => {
+    expect run_command("Otters", input: file) == refusal(1, missing_heading)
+  })
+}
+
 test "the help shows how to write a league" with scenarios {
   with_tool(() => {
     expect run_command("--help").stdout.contains("[standings]\n")
