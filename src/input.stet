@@ -44,8 +44,19 @@ pub fn Problem.message(self) -> Text {
   }
 }
 
+// Only this heading tells a finished season from one whose games were left out or misplaced.
+pub spec fn has_games_heading(bytes: [u8]) -> Bool {
+  lines = (bytes.strip_prefix(byte_order_mark) else bytes).split('\n').remaining()
+  lines.any(line => is_games_heading(line))
+}
+
+spec fn is_games_heading(line: [u8]) -> Bool {
+  line.utf8() is some(text) and heading(tidy_line(text)) == :games
+}
+
 pub fn parse(bytes: [u8]) -> League {
   claim never panics
+  claim if succeeds { has_games_heading(bytes) }
 
   var reader = Reader {}, number = 0
   for line in (bytes.strip_prefix(byte_order_mark) else bytes).split('\n') {
@@ -81,7 +92,7 @@ fn Reader.read_line(edit self, bytes: [u8]) {
   text = bytes.utf8() else fail Problem.not_utf8
   if looks_like_several_lines(text) { fail Problem.control_character }
 
-  line = tidy_spaces(unicode.trim_where(text, char => char.is_space() or is_invisible(char)))
+  line = tidy_line(text)
   if @section == :standings and could_be_team_or_comment(line) { fail Problem.team_or_comment }
   if line.is_empty() or line.starts_with("#") { return }
   if line.chars.any(char => char.is_unsafe_to_print()) { fail Problem.control_character }
@@ -181,6 +192,10 @@ fn visible(text: Str) -> Text {
 // A mark that changes the text's direction doesn't count, since it changes what a reader sees.
 fn is_invisible(char: Char) -> Bool {
   unicode.is_default_ignorable(char) and not char.is_unsafe_to_print()
+}
+
+fn tidy_line(text: Str) -> Text {
+  tidy_spaces(unicode.trim_where(text, char => char.is_space() or is_invisible(char)))
 }
 
 // Leaves one plain space between words. A table that's pasted from the web has tabs and no-break

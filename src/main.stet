@@ -34,6 +34,9 @@ table Trouble  | exit_code: u8 {
 data Failure { trouble: Trouble, message: Text }
 
 fn answer(team: Str, bytes: [u8]) -> Text {
+  // Nobody gets a verdict from a file that doesn't say which games are left.
+  claim if succeeds { input.has_games_heading(bytes) }
+
   league = input.parse(bytes) catch line {
     fail Failure { trouble: :bad_input, message: "line {line.number}: {line.problem.message()}" }
   }

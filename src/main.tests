@@ -1,9 +1,9 @@
 // These tests run the real main on a simulated machine.
 import server/scenarios { CommandResult, run_command, start_command }
 import ./audit
-import ./league { League, Team }
+import ./league { League, Series, Team }
 import ./model
-import ./samples { SmallRace }
+import ./samples { Few, SmallRace }
 
 const river: [u8] = embed "../examples/river.txt"
 const readme: [u8] = embed "../README.md"
@@ -127,6 +127,63 @@ test "a forgotten [games] heading doesn't put a live club out of the race" with 
   with_tool(() => {
     expect run_command("Otters", input: file) == refusal(1, missing_heading)
   })
+}
+
+// An entry is a team or a game, to suit the heading above it.
+type LineKind = entry | comment | standings_heading | games_heading
+
+const games_headings: List<Text> = [
+  "[games]",
+  "[ Games ]",
+  "\t[GAMES] \r",
+  "\u{feff}[games]",
+  "[\u{a0}games]\u{200b}",
+]
+
+// These comments and names look like the heading, or like a game.
+const misleading_comments: List<Text> = ["# [games]", "#[games]", " ## [Games]", "# A vs B: 3", "#"]
+const misleading_names: List<Text> = ["Otters v Herons", "A - B", "Games", "[games]", "[games] #"]
+
+test "a league gets a true answer if it has a [games] heading anywhere, and none if not" (
+  games_first: Bool,
+  lines: List<(LineKind, Few)>,
+) {
+  var file = if games_first { "[games]" } else { "[standings]" }
+  var in_games = games_first, teams = List<Team>(), schedule = List<Series>()
+  for (kind, choice) in lines {
+    match kind {
+      :entry if not in_games and teams.size < 5 => {
+        name = "{misleading_names[choice]} {teams.size}"
+        file.add("\n{name}: {choice}")
+        teams.push(Team { name, wins: u32(choice) })
+      }
+      :entry if in_games and teams.size >= 2 and schedule.size < 5 => {
+        file.add("\n{teams[0].name} vs {teams[teams.size - 1].name}: {choice}")
+        schedule.push(Series { home: 0, away: teams.size - 1, games: u32(choice) })
+      }
+      :entry | :comment => file.add("\n{misleading_comments[choice]}")
+      :standings_heading => {
+        file.add("\n[standings]")
+        in_games = false
+      }
+      :games_heading => {
+        file.add("\n{games_headings[choice]}")
+        in_games = true
+      }
+    }
+  }
+
+  if teams.is_empty() {
+    expect answer("Voles", file) fails Failure {
+      message: "there are no teams in the standings",
+      ..,
+    }
+  } else if games_first or lines.any(((kind, _)) => kind == :games_heading) {
+    league = League { teams, schedule }
+    expect audit.read_back(league, 0, answer(teams[0].name, file)) == model.fewest_wins(league, 0)
+  } else {
+    expect (answer(teams[0].name, file) catch failure { failure.message }) == missing_heading
+  }
 }
 
 test "the help shows how to write a league" with scenarios {
