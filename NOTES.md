@@ -1,22 +1,7 @@
 # Notes
 
 ## Open questions
-- **What are "the fewest wins needed"?** Taken as the fewest of its remaining games that the club
-  can win and still finish first, if the other results go its way. It isn't the number that makes
-  first place certain.
-- **What does it mean that the last game "could still matter"?** Taken as "the club can still finish
-  first". Games have no dates, so the command doesn't say whether the race will last until that day.
-- **What decides the order?** Taken as total wins alone, with no tiebreakers or win percentages.
-- **Are there games against teams outside the race,** as with divisions? Taken as no: both sides of
-  every game are in the standings, and every team there is a rival.
-- **Can a team's name begin with `#`?** Taken as no. In the standings, a line such as `#1 Fans: 5`
-  could be a team or a comment, so it's refused. Allowing it would make `#Otters: 12` a team too.
-- **Must a file have a `[games]` heading?** Taken as no: without one, the season is over. So if it's
-  forgotten, and every game is written like `Otters v Herons: 2`, with no "vs", the games are read
-  as teams. Requiring the heading would catch that, and would refuse a plain final table.
-- **How short is a "short" proof?** Taken as one that needs every rival that it names: without any
-  one of them, the average proves nothing. A smaller group can still exist, but searching for the
-  smallest could take very long in a large league.
+None.
 
 ## Rules that must always hold
 1. Every scenario gives each remaining game exactly one winner.
@@ -25,8 +10,22 @@
 4. We're never told that a finish is out of reach when some set of results would give it to us.
 5. A scenario really does put us where it says, and its final table adds up.
 6. The fewest wins needed is exact: that many can be enough, and fewer never are.
+7. A file with no `[games]` heading never gets a verdict.
+8. No file that has the heading is told that it's missing.
 
 ## Other rules
+- The fewest wins needed assumes that the other results go the club's way. It isn't the number that
+  makes first place certain.
+- "Could still matter" means that the club can still finish first. Games have no dates, so the
+  command doesn't say whether the race will last until the last day.
+- Total wins alone decide the order, with no tiebreakers or win percentages.
+- Both sides of every game are in the standings, and every other team there is the club's rival.
+- A team's name can't begin with `#`, so a line such as `#1 Fans: 5` in the standings is refused.
+- A proof is short enough if it needs every rival that it names. It needn't be the smallest.
+- The `[games]` heading counts wherever it stands in the file, in any case, and with spaces inside
+  its brackets or around them. In a comment or a team's name, it doesn't count.
+- Where there are several mistakes, the first of these is reported: a line that can't be read, no
+  teams in the standings, the missing `[games]` heading, a club that isn't one of the teams.
 - A team's wins, and the whole league's remaining games, can each be up to 4,294,967,295.
 - The scenario for a tie is shown only if a tie is the club's best finish, or takes fewer wins than
   finishing alone.

@@ -55,6 +55,11 @@ There are two other verdicts:
 
 The fewest wins are what the club needs if the other results go its way. They're no guarantee.
 
+The `[games]` heading is needed, and a file without it is refused. If the season is over, leave it
+with nothing under it. `race` doesn't guess whether a line under `[standings]` was meant as a game:
+there, `Otters v Herons: 3` is a team with 3 wins, just as `Henry V School: 3` is. So a game that's
+written like that in the standings isn't counted, and the verdict can be wrong.
+
 Any verdict exits with 0. A mistake in the league or the team's name exits with 1, a wrong command
 line or an unreadable file with 2, and output that couldn't be written with 3. A closed pipe, as
 after `| head`, ends it quietly with 141.
@@ -75,8 +80,11 @@ after `| head`, ends it quietly with 141.
   rounded up. That number is said to beat the club's best total only if it's higher, and to match it
   only if it's equal.
 
-It's also proved that nothing in a file can crash the code that reads it as a league, as long as
-memory lasts.
+It's also proved, for any file, that:
+
+- It gets no verdict unless one of its lines is the `[games]` heading, and if one is, the code that
+  reads it never finds the heading missing. Which lines count as that heading is only tested.
+- Nothing in it can crash the code that reads it as a league, as long as memory lasts.
 
 **Checked on every run.** The flow that finds scenarios and groups isn't proved, and nor is the
 trimming of spare rivals from a group. Each of their answers is checked, and the command stops with

@@ -44,6 +44,17 @@ pub fn Problem.message(self) -> Text {
   }
 }
 
+// What a file can lack, even though each of its lines can be read.
+pub type Omission = no_teams | no_games_heading
+
+pub fn Omission.message(self) -> Text {
+  match self {
+    :no_teams => "there are no teams in the standings"
+    :no_games_heading => "the heading [games] is missing: "
+      + "list the remaining games under it, or leave it empty if none are left"
+  }
+}
+
 // Only this heading tells a finished season from one whose games were left out or misplaced.
 pub spec fn has_games_heading(bytes: [u8]) -> Bool {
   lines = (bytes.strip_prefix(byte_order_mark) else bytes).split('\n').remaining()
@@ -57,12 +68,19 @@ spec fn is_games_heading(line: [u8]) -> Bool {
 pub fn parse(bytes: [u8]) -> League {
   claim never panics
   claim if succeeds { has_games_heading(bytes) }
+  claim if fails Omission.no_games_heading { not has_games_heading(bytes) }
 
   var reader = Reader {}, number = 0
   for line in (bytes.strip_prefix(byte_order_mark) else bytes).split('\n') {
+    invariant has_games_heading(bytes)
+      == (reader.saw_games_heading or _rest.remaining().any(later => is_games_heading(later)))
+
     number += 1
     reader.read_line(line) catch problem { fail BadLine { number, problem } }
   }
+
+  if reader.teams.is_empty() { fail Omission.no_teams }
+  if not reader.saw_games_heading { fail Omission.no_games_heading }
 
   League { teams: take reader.teams, schedule: take reader.schedule }
 }
@@ -79,6 +97,7 @@ type Section = standings | games
 
 type Reader {
   section: Section? = none,
+  saw_games_heading: Bool = false,
   teams: List<Team> = [],
   ids_by_key: Map<Text, TeamId> = Map(),
   schedule: List<Series> = [],
@@ -89,6 +108,10 @@ type Reader {
   claim @game_count == @schedule.sum(series => series.games), @game_count <= max_games
 
 fn Reader.read_line(edit self, bytes: [u8]) {
+  claim if succeeds {
+    @saw_games_heading == (old @saw_games_heading or is_games_heading(bytes))
+  }
+
   text = bytes.utf8() else fail Problem.not_utf8
   if looks_like_several_lines(text) { fail Problem.control_character }
 
@@ -99,6 +122,7 @@ fn Reader.read_line(edit self, bytes: [u8]) {
 
   if heading(line) is some(section) {
     @section = section
+    if section == :games { @saw_games_heading = true }
     return
   }
 

@@ -18,7 +18,7 @@ test "comments, case, spacing and Windows files make no difference" {
 }
 
 test "a name can have numbers, spaces and accents, and is found however it's typed" {
-  league = parse("[standings]\nSchalke 04: 1\nMontréal Cavs: 2")
+  league = parse("[standings]\nSchalke 04: 1\nMontréal Cavs: 2\n[games]")
   expect find_team(league, " schalke  04") == 0
   expect find_team(league, "MONTRE\u{301}AL CAVS") == 1
   expect find_team(league, "Schalke") is none
@@ -29,7 +29,7 @@ test "a pair that's listed twice plays twice" {
 }
 
 fn expect_problem(text: Str, number: Int, problem: Problem) {
-  _ = parse(text) catch bad {
+  _ = parse(text) catch BadLine(bad) {
     expect bad == BadLine { number, problem }
     return
   }
@@ -50,7 +50,7 @@ test "mistakes in the standings" {
 test "a comment can't hide a rival behind a line ending that isn't LF" {
   ending = each("\r", "\u{85}", "\u{2028}", "\u{2029}")
   expect_problem("[standings]\nT0: 1\n# The leaders{ending}T1: 5", 3, :control_character)
-  expect parse("[standings]\n# Team\tWins{ending}\r\nT0: 1") == league_of([1], [])
+  expect parse("[standings]\n# Team\tWins{ending}\r\nT0: 1\n[games]") == league_of([1], [])
 }
 
 test "a word processor's line break can't hide a rival" {
@@ -91,7 +91,7 @@ test "a zero-width space doesn't make a club its own rival" {
 }
 
 test "a name keeps its joiner, and a mark that reverses a line is refused" {
-  league = parse("[standings]\nAuf\u{200c}lauf: 1")
+  league = parse("[standings]\nAuf\u{200c}lauf: 1\n[games]")
   expect league.teams[0].name == "Auf\u{200c}lauf" and find_team(league, "Auflauf") == 0
   expect_problem("[standings]\n\u{202e}T0: 21", 2, :control_character)
 }
@@ -109,7 +109,7 @@ test "a file with an invisible character is read as it looks, or refused at that
   invisible = each(invisibles)
   text = sample_lines.join("\n")
   for at in 0..=text.size {
-    var league = parse("{text[..at]}{invisible}{text[at..]}") catch bad {
+    var league = parse("{text[..at]}{invisible}{text[at..]}") catch BadLine(bad) {
       expect bad.number == 1 + text[..at].count("\n")
       continue
     }
@@ -141,7 +141,7 @@ test "a rival is in the race or its line is refused, however its name begins" {
   for first in 0x21..=0x7e {
     for second in 0x21..=0x7e {
       name = "{Char(u8(first))}{Char(u8(second))}1 Fans"
-      league = parse("[standings]\nOtters: 1\n{name}: 5") catch bad {
+      league = parse("[standings]\nOtters: 1\n{name}: 5\n[games]") catch BadLine(bad) {
         expect bad.number == 3 and (name.starts_with("#") or name.has(':'))
         continue
       }
@@ -174,5 +174,11 @@ test "damaged input never panics" (position: u16, new_byte: u8?) {
   var bytes = copy "# é\n[standings]\nA: 1\nB é: 2\n[games]\nA vs B é: 3\nB é vs A\n".bytes
   index = Int(position) % bytes.size
   if new_byte is some(byte) { bytes[index] = byte } else { bytes.truncate(index) }
-  _ = parse(bytes) catch bad { expect 1 <= bad.number <= 8 }
+  _ = parse(bytes) catch mistake {
+    match mistake {
+      BadLine(bad) => expect 1 <= bad.number <= 8
+      Omission(:no_teams) => expect not bytes.has(':')
+      Omission(:no_games_heading) => expect not bytes.contains("[games]")
+    }
+  }
 }

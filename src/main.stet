@@ -37,12 +37,13 @@ fn answer(team: Str, bytes: [u8]) -> Text {
   // Nobody gets a verdict from a file that doesn't say which games are left.
   claim if succeeds { input.has_games_heading(bytes) }
 
-  league = input.parse(bytes) catch line {
-    fail Failure { trouble: :bad_input, message: "line {line.number}: {line.problem.message()}" }
-  }
+  league = input.parse(bytes) catch mistake {
+    message = match mistake {
+      input.BadLine(line) => "line {line.number}: {line.problem.message()}"
+      input.Omission(omission) => omission.message()
+    }
 
-  if league.teams.is_empty() {
-    fail Failure { trouble: :bad_input, message: "there are no teams in the standings" }
+    fail Failure { trouble: :bad_input, message }
   }
 
   club = input.find_team(league, team) else {

@@ -1,5 +1,5 @@
 // These tests run the real main on a simulated machine.
-import server/scenarios { CommandResult, run_command, start_command }
+import server/scenarios { CommandResult, run_command, start_command, write_file }
 import ./audit
 import ./league { League, Series, Team }
 import ./model
@@ -126,6 +126,69 @@ test "a forgotten [games] heading doesn't put a live club out of the race" with 
   file = "[standings]\nOtters: 12\nHerons: 14\n\nOtters v Herons: 3\n"
   with_tool(() => {
     expect run_command("Otters", input: file) == refusal(1, missing_heading)
+  })
+}
+
+test "a final table is refused, even with the heading in a comment" with scenarios {
+  with_tool(() => {
+    write_file("final.txt", "[standings]\nOtters: 12\nHerons: 14\n{each("", "# [games]\n")}")
+    expect run_command("Herons final.txt") == refusal(1, missing_heading)
+  })
+}
+
+test "a bad line is reported first, then no teams, the heading, and the club" with scenarios {
+  (file, message) = each(
+    (
+      "[standings]\nOtters: 12\nHerons: plenty\n",
+      `line 3: "plenty" isn't a whole number from 0 to 4,294,967,295`,
+    ),
+    ("[standings]\nOtters vs Herons\n", "line 2: games go under the heading [games]"),
+    ("[standings]\n", "there are no teams in the standings"),
+    ("[standings]\nOtters: 12\nHerons: 14\n", missing_heading),
+    ("[standings]\nHerons: 14\n[games]\n", `"Voles" isn't one of the teams: Herons`),
+  )
+  with_tool(() => {
+    expect run_command("Voles", input: file) == refusal(1, message)
+  })
+}
+
+test "with the heading, a name in the standings that looks like a game is a team" with scenarios {
+  file = "[standings]\nOtters: 4\nHenry V School: 3\n[ Games ]\n"
+  printed = """
+    Otters: can still finish first alone.
+    With 4 wins and 0 games left, the club's best total is 4.
+
+    Fewest wins needed, if the other results go the club's way:
+      To finish first alone     0 of 0
+      To finish at least level  0 of 0
+
+    One way to finish first alone, with 0 more wins:
+      No games are left.
+
+      Place  Team            Wins
+      1      Otters             4
+      2      Henry V School     3
+    """
+  with_tool(() => {
+    expect run_command("Otters", input: file) == CommandResult { stdout: "{printed}\n" }
+  })
+}
+
+test "a finished season's empty heading can come before the standings" with scenarios {
+  file = "[games]\n[standings]\nOtters: 12\nHerons: 14\n"
+  printed = """
+    Otters: out of the race, and can't even finish level at the top.
+    With 12 wins and 0 games left, the club's best total is 12.
+
+    Fewest wins needed, if the other results go the club's way:
+      To finish first alone     no number is enough
+      To finish at least level  no number is enough
+
+    Why the club is out:
+      One rival, Herons, already has 14 wins, which beats the club's best total of 12.
+    """
+  with_tool(() => {
+    expect run_command("Otters", input: file) == CommandResult { stdout: "{printed}\n" }
   })
 }
 
