@@ -12,12 +12,24 @@ None.
 6. The fewest wins needed is exact: that many can be enough, and fewer never are.
 7. A file with no `[games]` heading never gets a verdict.
 8. No file that has the heading is told that it's missing.
+9. We're told that our game can't matter only if no results would make it matter.
+10. When we're shown that it matters, every other game has exactly one winner, and the two endings
+    differ in our finish and in that one result alone.
+11. Whatever is called sure or certain holds in every set of results, and fewer wins wouldn't
+    guarantee it.
 
 ## Other rules
-- The fewest wins needed assumes that the other results go the club's way. It isn't the number that
-  makes first place certain.
-- "Could still matter" means that the club can still finish first. Games have no dates, so the
-  command doesn't say whether the race will last until the last day.
+- The fewest wins needed assumes that the other results go the club's way. The wins that make a
+  finish certain assume nothing, not even which of its games the club wins. A club that's out isn't
+  shown those.
+- The first line calls the club sure of a finish just when it can't finish below the top.
+- A game can matter if, for some results of all the other games, winning it and losing it give the
+  club different finishes: first alone, level at the top or below the top. What it means for other
+  teams doesn't count. Games have no dates, so every other game counts, even one played after it.
+- The trip's game is one from the last line that has any left for the pair, home or away. Their
+  other meetings count as other games.
+- If some results make the trip's game the difference between first alone and below the top, the
+  ones that are shown do.
 - Total wins alone decide the order, with no tiebreakers or win percentages.
 - Both sides of every game are in the standings, and every other team there is the club's rival.
 - A team's name can't begin with `#`, so a line such as `#1 Fans: 5` in the standings is refused.
@@ -25,7 +37,8 @@ None.
 - The `[games]` heading counts wherever it stands in the file, in any case, and with spaces inside
   its brackets or around them. In a comment or a team's name, it doesn't count.
 - Where there are several mistakes, the first of these is reported: a line that can't be read, no
-  teams in the standings, the missing `[games]` heading, a club that isn't one of the teams.
+  teams in the standings, the missing `[games]` heading, a club that isn't one of the teams, an
+  opponent that isn't, no game left between the two. The last is refused even if the club is out.
 - A team's wins, and the whole league's remaining games, can each be up to 4,294,967,295.
 - The scenario for a tie is shown only if a tie is the club's best finish, or takes fewer wins than
   finishing alone.
