@@ -40,6 +40,28 @@ pub fn League.best_total(self, team: TeamId) -> Int {
   @teams[team].wins + @games_left(team)
 }
 
+// Every team's best total, in one pass over the schedule.
+pub fn League.best_totals(self) -> List<Int> {
+  var totals = @teams.map(team => Int(team.wins))
+  for series in @schedule {
+    totals[series.home] += series.games
+    totals[series.away] += series.games
+  }
+
+  totals
+}
+
+// How many games each team has left against the club.
+pub fn League.games_against(self, club: TeamId) -> List<Int> {
+  var games = List.filled(@teams.size, 0)
+  for series in @schedule {
+    if series.home == club { games[series.away] += series.games }
+    if series.away == club { games[series.home] += series.games }
+  }
+
+  games
+}
+
 // A way to finish first. `lead` is how far ahead of every rival the club has to end, at least.
 pub table Goal   | lead: Int {
   at_least_level | 0
