@@ -8,10 +8,13 @@ import ./model { Fewest }
 pub fn read_back(league: League, club: Size, report: Str) -> Fewest {
   fan = Fan { league, club }
   blocks = report.split_text("\n\n").list()
-  fewest = fan.read_fewest_wins(blocks[1])
+  fewest = fan.read_wins(blocks[1], "Fewest wins needed, if the other results go the club's way:")
+  certain = read_certain_wins(league, club, report)
   fan.check_headline(blocks[0], fewest)
+  fan.check_certain(certain.at_least_level, lead: 0)
+  fan.check_certain(certain.alone, lead: 1)
 
-  var next = 2
+  var next = if fewest.at_least_level is none { 2 } else { 3 }
   if fewest.alone is some(wins) {
     totals = fan.replay(blocks[next], "first alone", wins)
     expect totals.count(total => total >= totals[club]) == 1
@@ -34,6 +37,17 @@ pub fn read_back(league: League, club: Size, report: Str) -> Fewest {
   }
 
   fewest
+}
+
+// A club that's out has no such block, and is certain of nothing.
+pub fn read_certain_wins(league: League, club: Size, report: Str) -> Fewest {
+  blocks = report.split_text("\n\n").list()
+  if blocks[2].starts_with("Why the club is out:") {
+    return Fewest { at_least_level: none, alone: none }
+  }
+
+  fan = Fan { league, club }
+  fan.read_wins(blocks[2], "Wins that make it certain, whatever the other results:")
 }
 
 type Fan { league: read League, club: Size }
@@ -69,9 +83,9 @@ fn Fan.check_headline(self, block: Str, fewest: Fewest) {
       + "the club's best total is {@best_total()}."
 }
 
-fn Fan.read_fewest_wins(self, block: Str) -> Fewest {
+fn Fan.read_wins(self, block: Str, expected_title: Str) -> Fewest {
   [title, alone, level] = block.lines() else panic("expected a title and two rows")
-  expect title == "Fewest wins needed, if the other results go the club's way:"
+  expect title == expected_title
   Fewest {
     at_least_level: @read_needed(level, "To finish at least level"),
     alone: @read_needed(alone, "To finish first alone"),
@@ -83,6 +97,29 @@ fn Fan.read_needed(self, row: Str, label: Str) -> Int? {
   wins = leading_number(cells(row)[1])
   expect cells(row) == [label, "{wins} of {@games_left()}"]
   wins
+}
+
+// That many wins leave the club `lead` ahead of every rival, and one fewer may not.
+fn Fan.check_certain(self, wins: Int?, lead: Int) {
+  if wins is some(count) {
+    expect count <= @games_left() and @is_safe(count, lead)
+    expect count == 0 or not @is_safe(count - 1, lead)
+  } else {
+    expect not @is_safe(@games_left(), lead)
+  }
+}
+
+// At worst, a rival wins all its other games, and the club's losses are to it.
+fn Fan.is_safe(self, wins: Int, lead: Int) -> Bool {
+  every rival in 0..@league.teams.size {
+    own = @league.schedule.filter(series => series.home == rival or series.away == rival)
+    games = own.sum(series => Int(series.games))
+    meetings = own
+      .filter(series => series.home == @club or series.away == @club)
+      .sum(series => Int(series.games))
+    most = @wins(rival) + games - meetings + min(meetings, @games_left() - wins)
+    rival == @club or most + lead <= @wins(@club) + wins
+  }
 }
 
 // Returns each team's total after the printed results.

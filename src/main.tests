@@ -162,6 +162,10 @@ test "with the heading, a name in the standings that looks like a game is a team
       To finish first alone     0 of 0
       To finish at least level  0 of 0
 
+    Wins that make it certain, whatever the other results:
+      To finish first alone     0 of 0
+      To finish at least level  0 of 0
+
     One way to finish first alone, with 0 more wins:
       No games are left.
 
@@ -190,6 +194,40 @@ test "a finished season's empty heading can come before the standings" with scen
   with_tool(() => {
     expect run_command("Otters", input: file) == CommandResult { stdout: "{printed}\n" }
   })
+}
+
+fn expect_report(arguments: Str, file: Str, printed: Str) {
+  with_tool(() => {
+    expect run_command(arguments, input: file) == CommandResult { stdout: "{printed}\n" }
+  })
+}
+
+test "a club that needs no wins to hope is told how many it needs to be certain" with scenarios {
+  file = "[standings]\nOtters: 12\nHerons: 10\nRed Kites: 4\n[games]\n"
+    + "Otters vs Herons\nOtters vs Red Kites: 3\nHerons vs Red Kites: 3\n"
+  expect_report("Otters", file, """
+    Otters: can still finish first alone.
+    With 12 wins and 4 games left, the club's best total is 16.
+
+    Fewest wins needed, if the other results go the club's way:
+      To finish first alone     0 of 4
+      To finish at least level  0 of 4
+
+    Wins that make it certain, whatever the other results:
+      To finish first alone     3 of 4
+      To finish at least level  2 of 4
+
+    One way to finish first alone, with 0 more wins:
+      Games                Won by
+      Otters vs Herons     Herons (1)
+      Otters vs Red Kites  Red Kites (3)
+      Herons vs Red Kites  Red Kites (3)
+
+      Place  Team       Wins
+      1      Otters       12
+      2      Herons       11
+      3      Red Kites    10
+    """)
 }
 
 // An entry is a team or a game, to suit the heading above it.

@@ -2,6 +2,7 @@
 // a verb.
 import unicode
 import ./average { Average }
+import ./certainty { certain_wins }
 import ./league { Goal, League, Series, TeamId }
 import ./rivals { Group, outpacing_is_enough }
 import ./scenario { Scenario, Score }
@@ -13,6 +14,8 @@ pub fn describe(league: League, club: TeamId, verdict: Verdict) -> Text {
   claim result.starts_with("{league.teams[club].name}: {true_answer(league, club)}.\n")
 
   report = Report { league, club }
+  certain_alone = certain_wins(league, club, :alone)
+  certain_level = certain_wins(league, club, :at_least_level)
   sections: List<Text> = match verdict {
     :out(rivals) => [
       report.headline("out of the race, and can't even finish level at the top"),
@@ -22,18 +25,21 @@ pub fn describe(league: League, club: TeamId, verdict: Verdict) -> Text {
     :level_at_best(tie, rivals) => [
       report.headline("can still finish level at the top, but not first alone"),
       report.fewest_wins(alone: none, at_least_level: tie.wins),
+      report.wins_for_certain(certain_alone, certain_level),
       report.scenario("level at the top", tie),
       report.proof_against(:alone, rivals),
     ]
     :alone(plan, some(tie)) => [
       report.headline("can still finish first alone"),
       report.fewest_wins(alone: plan.wins, at_least_level: tie.wins),
+      report.wins_for_certain(certain_alone, certain_level),
       report.scenario("first alone", plan),
       report.scenario("level at the top", tie),
     ]
     :alone(plan, none) => [
       report.headline("can still finish first alone"),
       report.fewest_wins(alone: plan.wins, at_least_level: plan.wins),
+      report.wins_for_certain(certain_alone, certain_level),
       report.scenario("first alone", plan),
     ]
   }
@@ -67,7 +73,16 @@ fn Report.fewest_wins(self, alone: Size?, at_least_level: Size?) -> Text {
   proved require is_fewest(alone, @league, @club, :alone)
   proved require is_fewest(at_least_level, @league, @club, :at_least_level)
 
-  "Fewest wins needed, if the other results go the club's way:\n" + indented_table(
+  "Fewest wins needed, if the other results go the club's way:\n"
+    + @wins_table(alone, at_least_level)
+}
+
+fn Report.wins_for_certain(self, alone: Size?, at_least_level: Size?) -> Text {
+  "Wins that make it certain, whatever the other results:\n" + @wins_table(alone, at_least_level)
+}
+
+fn Report.wins_table(self, alone: Size?, at_least_level: Size?) -> Text {
+  indented_table(
     [
       ["To finish first alone", @needed(alone)],
       ["To finish at least level", @needed(at_least_level)],

@@ -37,6 +37,10 @@ test "a club that can only finish level is shown the tie, and why it can't do be
       To finish first alone     no number is enough
       To finish at least level  2 of 2
 
+    Wins that make it certain, whatever the other results:
+      To finish first alone     no number is enough
+      To finish at least level  no number is enough
+
     One way to finish level at the top, with 2 more wins:
       Games     Won by
       T0 vs T2  T0 (2)
@@ -59,6 +63,10 @@ test "a club whose deciding game can't end level is told that it can finish alon
     With 7 wins and 1 game left, the club's best total is 8.
 
     Fewest wins needed, if the other results go the club's way:
+      To finish first alone     1 of 1
+      To finish at least level  1 of 1
+
+    Wins that make it certain, whatever the other results:
       To finish first alone     1 of 1
       To finish at least level  1 of 1
 
@@ -173,7 +181,9 @@ test "every printed proof holds for the rivals that it names" (race: SmallRace) 
 }
 
 fn expect_true_report(league: League, club: TeamId) {
-  expect audit.read_back(league, club, report_on(league, club)) == model.fewest_wins(league, club)
+  report = report_on(league, club)
+  expect audit.read_back(league, club, report) == model.fewest_wins(league, club)
+  expect audit.read_certain_wins(league, club, report) == model.certain_wins(league, club)
 }
 
 test "every line of a report is true" (race: SmallRace) {

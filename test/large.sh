@@ -18,6 +18,11 @@ awk 'BEGIN {
 expect_text 'To finish first alone     151 of 300'
 expect_text 'To finish at least level  150 of 300'
 
+# A rival can win all but its game against the club, so only 300 wins are sure to be more than that.
+# With 299, the one loss can be to a rival that wins all 300.
+expect_text 'To finish first alone     300 of 300'
+expect_text 'To finish at least level  300 of 300'
+
 # 20,000 rivals play in a chain. Those at the ends have no room for a win, and the rest have room for
 # one, which leaves one game too many. The proof needs every one of them.
 awk 'BEGIN {
