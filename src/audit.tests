@@ -10,7 +10,7 @@ pub fn read_back(league: League, club: Size, report: Str) -> Fewest {
   blocks = report.split_text("\n\n").list()
   fewest = fan.read_wins(blocks[1], "Fewest wins needed, if the other results go the club's way:")
   certain = read_certain_wins(league, club, report)
-  fan.check_headline(blocks[0], fewest)
+  fan.check_headline(blocks[0], fewest, certain)
   fan.check_certain(certain.at_least_level, lead: 0)
   fan.check_certain(certain.alone, lead: 1)
 
@@ -68,8 +68,14 @@ fn Fan.games_left(self) -> Int {
 
 fn Fan.best_total(self) -> Int { @wins(@club) + @games_left() }
 
-fn Fan.check_headline(self, block: Str, fewest: Fewest) {
-  answer = if fewest.alone is not none {
+fn Fan.check_headline(self, block: Str, fewest: Fewest, certain: Fewest) {
+  answer = if certain.alone == 0 {
+    "sure to finish first alone"
+  } else if certain.at_least_level == 0 and fewest.alone is not none {
+    "sure to finish at least level, and can still finish first alone"
+  } else if certain.at_least_level == 0 {
+    "sure to finish level at the top, but not first alone"
+  } else if fewest.alone is not none {
     "can still finish first alone"
   } else if fewest.at_least_level is not none {
     "can still finish level at the top, but not first alone"

@@ -1,6 +1,7 @@
 // How many wins make a finish certain. It takes only one rival to spoil a finish, so this needs no
 // flow: each rival can be looked at alone, in the results that suit it best.
 import ./league { Goal, League, TeamId }
+import ./scenario { Scenario }
 
 // The fewest of its games that the club has to win to be sure of the goal, whichever they are, or
 // none if even all of them aren't enough.
@@ -29,4 +30,10 @@ pub fn wins_to_hold_off(league: League, club: TeamId, goal: Goal) -> List<Size> 
 // Further wins have to be against the rival, and close it by two.
 fn wins_to_close(gap: Int, elsewhere: Int) -> Size {
   if gap <= elsewhere { max(gap, 0) } else { elsewhere + (gap - elsewhere).ceil_div(2) }
+}
+
+pub spec fn is_sure(league: League, club: TeamId, goal: Goal) -> Bool {
+  every scenario: Scenario {
+    if scenario.settles(league) { scenario.reaches(league, club, goal) }
+  }
 }

@@ -155,7 +155,7 @@ test "a bad line is reported first, then no teams, the heading, and the club" wi
 test "with the heading, a name in the standings that looks like a game is a team" with scenarios {
   file = "[standings]\nOtters: 4\nHenry V School: 3\n[ Games ]\n"
   printed = """
-    Otters: can still finish first alone.
+    Otters: sure to finish first alone.
     With 4 wins and 0 games left, the club's best total is 4.
 
     Fewest wins needed, if the other results go the club's way:
@@ -227,6 +227,33 @@ test "a club that needs no wins to hope is told how many it needs to be certain"
       1      Otters       12
       2      Herons       11
       3      Red Kites    10
+    """)
+}
+
+test "a club that can be caught but not passed is sure to finish at least level" with scenarios {
+  file = "[standings]\nOtters: 12\nHerons: 10\nRed Kites: 4\n[games]\n"
+    + "Herons vs Otters\nHerons vs Red Kites\n"
+  expect_report("Otters", file, """
+    Otters: sure to finish at least level, and can still finish first alone.
+    With 12 wins and 1 game left, the club's best total is 13.
+
+    Fewest wins needed, if the other results go the club's way:
+      To finish first alone     0 of 1
+      To finish at least level  0 of 1
+
+    Wins that make it certain, whatever the other results:
+      To finish first alone     1 of 1
+      To finish at least level  0 of 1
+
+    One way to finish first alone, with 0 more wins:
+      Games                Won by
+      Herons vs Otters     Herons (1)
+      Herons vs Red Kites  Red Kites (1)
+
+      Place  Team       Wins
+      1      Otters       12
+      2      Herons       11
+      3      Red Kites     5
     """)
 }
 

@@ -2,7 +2,7 @@
 // a verb.
 import unicode
 import ./average { Average }
-import ./certainty { certain_wins }
+import ./certainty { certain_wins, is_sure }
 import ./league { Goal, League, Series, TeamId }
 import ./rivals { Group, outpacing_is_enough }
 import ./scenario { Scenario, Score }
@@ -16,28 +16,29 @@ pub fn describe(league: League, club: TeamId, verdict: Verdict) -> Text {
   report = Report { league, club }
   certain_alone = certain_wins(league, club, :alone)
   certain_level = certain_wins(league, club, :at_least_level)
+  headline = report.headline(short_answer(verdict, certain_alone == 0, certain_level == 0))
   sections: List<Text> = match verdict {
     :out(rivals) => [
-      report.headline("out of the race, and can't even finish level at the top"),
+      headline,
       report.fewest_wins(alone: none, at_least_level: none),
       report.proof_against(:at_least_level, rivals),
     ]
     :level_at_best(tie, rivals) => [
-      report.headline("can still finish level at the top, but not first alone"),
+      headline,
       report.fewest_wins(alone: none, at_least_level: tie.wins),
       report.wins_for_certain(certain_alone, certain_level),
       report.scenario("level at the top", tie),
       report.proof_against(:alone, rivals),
     ]
     :alone(plan, some(tie)) => [
-      report.headline("can still finish first alone"),
+      headline,
       report.fewest_wins(alone: plan.wins, at_least_level: tie.wins),
       report.wins_for_certain(certain_alone, certain_level),
       report.scenario("first alone", plan),
       report.scenario("level at the top", tie),
     ]
     :alone(plan, none) => [
-      report.headline("can still finish first alone"),
+      headline,
       report.fewest_wins(alone: plan.wins, at_least_level: plan.wins),
       report.wins_for_certain(certain_alone, certain_level),
       report.scenario("first alone", plan),
@@ -47,9 +48,27 @@ pub fn describe(league: League, club: TeamId, verdict: Verdict) -> Text {
   sections.join("\n")
 }
 
+fn short_answer(verdict: Verdict, is_sure_alone: Bool, is_sure_level: Bool) -> Str {
+  match verdict {
+    :out(_) => "out of the race, and can't even finish level at the top"
+    :level_at_best(_, _) if is_sure_level => "sure to finish level at the top, but not first alone"
+    :level_at_best(_, _) => "can still finish level at the top, but not first alone"
+    :alone(_, _) if is_sure_alone => "sure to finish first alone"
+    :alone(_, _) if is_sure_level =>
+      "sure to finish at least level, and can still finish first alone"
+    :alone(_, _) => "can still finish first alone"
+  }
+}
+
 // What the first line has to say, going by every set of results and not by the verdict.
 spec fn true_answer(league: League, club: TeamId) -> Str {
-  if is_possible(league, club, :alone) {
+  if is_sure(league, club, :alone) {
+    "sure to finish first alone"
+  } else if is_sure(league, club, :at_least_level) and is_possible(league, club, :alone) {
+    "sure to finish at least level, and can still finish first alone"
+  } else if is_sure(league, club, :at_least_level) {
+    "sure to finish level at the top, but not first alone"
+  } else if is_possible(league, club, :alone) {
     "can still finish first alone"
   } else if is_possible(league, club, :at_least_level) {
     "can still finish level at the top, but not first alone"

@@ -206,3 +206,19 @@ test "a full-sized league gets a verdict, and every line of its report adds up" 
   league = tight_league(seed)
   _ = audit.read_back(league, 0, report_on(league))
 }
+
+test "the first line says what the club is sure of, only if it can't finish below the top" {
+  (league, answer) = each(
+    (league_of([9, 7], [(0, 1, 1)]), "sure to finish first alone"),
+    (league_of([0], []), "sure to finish first alone"),
+    (
+      league_of([9, 8], [(0, 1, 1)]),
+      "sure to finish at least level, and can still finish first alone",
+    ),
+    (league_of([9, 9], []), "sure to finish level at the top, but not first alone"),
+    (league_of([9, 8, 8], [(1, 2, 1)]), "sure to finish level at the top, but not first alone"),
+    (league_of([9, 8], [(0, 1, 2)]), "can still finish first alone"),
+    (league_of([9, 8, 8], [(1, 2, 2)]), "can still finish level at the top, but not first alone"),
+  )
+  expect report_on(league).lines()[0] == "T0: {answer}."
+}
