@@ -6,7 +6,10 @@ pub const max_games = 4_294_967_295
 // A team's position in its league's list of teams.
 pub type TeamId = Size
 
-pub data Team { name: Text, wins: u32 }
+// A file gives a team up to 32 bits of wins, and it can go on to win all the games that are left.
+pub type Wins = Int where 0 <= it <= 2 * max_games
+
+pub data Team { name: Text, wins: Wins }
 
 // Games that two teams still have to play against each other.
 pub data Series { home: TeamId, away: TeamId, games: u32 } where home != away
@@ -24,6 +27,10 @@ pub spec fn League.games_to_play(self, team: Int) -> Int {
 
 pub fn Series.games_of(self, team: TeamId) -> Int {
   if @home == team or @away == team { @games } else { 0 }
+}
+
+pub fn Series.has_game_between(self, one: TeamId, other: TeamId) -> Bool {
+  @games > 0 and ((@home == one and @away == other) or (@home == other and @away == one))
 }
 
 pub fn League.games_left(self, team: TeamId) -> Int {
@@ -60,6 +67,16 @@ pub fn League.games_against(self, club: TeamId) -> List<Int> {
   }
 
   games
+}
+
+// The league once `winner` has won a game of the series at `at`.
+pub fn League.after(self, at: Size, winner: TeamId) -> League {
+  require at < @schedule.size, @schedule[at].games_of(winner) > 0
+
+  var teams = @teams, schedule = @schedule
+  teams[winner].wins += 1
+  schedule[at].games -= 1
+  League { teams, schedule }
 }
 
 // A way to finish first. `lead` is how far ahead of every rival the club has to end, at least.
