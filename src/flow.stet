@@ -44,14 +44,16 @@ fn propose(league: League, target: Target) -> Attempt {
     return :blocked(Group { is_member })
   }
 
-  var scores = List.filled_by(league.schedule.size, i => Score {
+  scores = List.filled_by(league.schedule.size, i => Score {
     home_wins: flow.edge_flows[3 * i + 1],
     away_wins: flow.edge_flows[3 * i + 2],
   })
 
+  // A flow needn't fill the club's room.
+  var scenario = Scenario { scores }
   club_wins = flow.edge_flows[3 * league.schedule.size + target.club]
-  give_wins(edit scores, league, target.club, target.wins - club_wins)
-  :reached(Scenario { scores })
+  _ = scenario.give_wins(league, target.club, target.wins - club_wins, against: _ => true)
+  :reached(scenario)
 }
 
 // The nodes are the teams, then the series, the source and the sink. The edges are three for each
@@ -73,25 +75,4 @@ fn max_flow(league: League, rooms: [Int]) -> graph.Flow {
 
   network = graph.Network.from_edges(sink + 1, edges) else panic("the network has over 2^30 edges")
   network.max_flow(source, sink, capacities)
-}
-
-// Turns `count` of the club's losses into wins, since a flow needn't fill the club's room.
-fn give_wins(edit scores: List<Score>, league: League, club: TeamId, count: Int) {
-  var owed = u32(count)
-  for i, series in league.schedule {
-    edit score = scores[i]
-    if series.home == club {
-      owed -= transfer(edit score.away_wins, edit score.home_wins, owed)
-    } else if series.away == club {
-      owed -= transfer(edit score.home_wins, edit score.away_wins, owed)
-    }
-  }
-}
-
-// Returns how many wins were moved.
-fn transfer(edit from: u32, edit to: u32, at_most: u32) -> u32 {
-  moved = min(from, at_most)
-  from -= moved
-  to += moved
-  moved
 }

@@ -71,6 +71,45 @@ pub fn Scenario.totals(self, league: League) -> List<Int> {
   totals
 }
 
+// Turns up to `count` of a team's losses into wins, and returns how many it found.
+pub fn Scenario.give_wins(
+  edit self,
+  league: League,
+  team: TeamId,
+  count: Int,
+  against: fn(TeamId) -> Bool,
+) -> Int {
+  var owed = u32(count)
+  for i, series in league.schedule {
+    edit score = @scores[i]
+    if series.home == team and against(series.away) {
+      owed -= transfer(edit score.away_wins, edit score.home_wins, owed)
+    } else if series.away == team and against(series.home) {
+      owed -= transfer(edit score.home_wins, edit score.away_wins, owed)
+    }
+  }
+
+  count - owed
+}
+
+// Returns how many wins were moved.
+fn transfer(edit from: u32, edit to: u32, at_most: u32) -> u32 {
+  moved = min(from, at_most)
+  from -= moved
+  to += moved
+  moved
+}
+
+// Gives a rival `count` more wins, which has to be possible without changing the club's total. No
+// other team gains any.
+pub fn Scenario.lift(edit self, league: League, club: TeamId, rival: TeamId, count: Int) {
+  from_club = count - @give_wins(league, rival, count, against: team => team != club)
+
+  // For each game that the club gives up to the rival, it takes one from another team.
+  _ = @give_wins(league, rival, from_club, against: team => team == club)
+  _ = @give_wins(league, club, from_club, against: team => team != rival)
+}
+
 // What a club is trying for: to reach `goal` by winning `wins` of its remaining games.
 pub data Target { club: TeamId, goal: Goal, wins: Size }
 

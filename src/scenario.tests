@@ -32,3 +32,11 @@ test "a target is met only with its exact number of wins" (wins: u8) {
   sweep = scenario_of([(2, 0), (0, 1)])
   expect sweep.meets(three_teams(), Target { club: 0, goal: :alone, wins }) == (wins == 3)
 }
+
+test "a rival is lifted at the other teams' cost, and the club keeps its total" {
+  league = league_of([0, 0, 0], [(0, 1, 2), (2, 0, 2), (1, 2, 1)])
+  (count, totals) = each((0, [2, 0, 3]), (1, [2, 1, 2]), (2, [2, 2, 1]), (3, [2, 3, 0]))
+  var scenario = scenario_of([(2, 0), (2, 0), (0, 1)])
+  scenario.lift(league, club: 0, rival: 1, count)
+  expect scenario.is_complete(league) and scenario.totals(league) == totals
+}
