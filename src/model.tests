@@ -31,6 +31,50 @@ pub fn certain_wins(league: League, club: Size) -> Fewest {
   }
 }
 
+// The fewest and the most wins in the club's other games with which the trip's game can matter.
+pub data Window { fewest: Int, most: Int }
+
+// It's none if the game can't matter.
+pub fn window(league: League, club: Size, opponent: Size) -> Window? {
+  counts = endings(league, club, opponent)
+    .filter(ending => ending.if_won != ending.if_lost)
+    .map(ending => ending.other_wins)
+  Window { fewest: try counts.min(), most: try counts.max() }
+}
+
+data Ending { other_wins: Int, if_won: Text, if_lost: Text }
+
+fn endings(league: League, club: Size, opponent: Size) -> List<Ending> {
+  others = without_trip(league, club, opponent) else panic("no game is left")
+  final_tables(others).map(totals => Ending {
+    other_wins: totals[club] - league.teams[club].wins,
+    if_won: finish(with_win(totals, club), club),
+    if_lost: finish(with_win(totals, opponent), club),
+  })
+}
+
+// The league with only the other games, or none if the two have no game left.
+pub fn without_trip(league: League, club: Size, opponent: Size) -> League? {
+  var schedule = league.schedule
+  for i, series in reverse league.schedule {
+    if series.games > 0 and [series.home, series.away].sorted() == [club, opponent].sorted() {
+      schedule[i].games -= 1
+      return League { teams: league.teams, schedule }
+    }
+  }
+
+  none
+}
+
+pub fn with_win(totals: [Int], winner: Size) -> List<Int> {
+  List.filled_by(totals.size, team => if team == winner { totals[team] + 1 } else { totals[team] })
+}
+
+pub fn finish(totals: [Int], club: Size) -> Str {
+  if totals.max() != totals[club] { return "below the top" }
+  if totals.count(total => total == totals[club]) == 1 { "first alone" } else { "level at the top" }
+}
+
 fn final_tables(league: League) -> List<List<Int>> {
   var tables: List<List<Int>> = [league.teams.map(team => Int(team.wins))]
   for series in league.schedule {

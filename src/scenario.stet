@@ -71,6 +71,17 @@ pub fn Scenario.totals(self, league: League) -> List<Int> {
   totals
 }
 
+pub type Finish = first_alone | level_at_top | below_top
+
+pub fn Scenario.finish(self, league: League, club: TeamId) -> Finish {
+  require @scores.size == league.schedule.size, club < league.teams.size
+
+  totals = @totals(league)
+  if totals.any(total => total > totals[club]) { return :below_top }
+  is_tied = any rival in 0..totals.size { rival != club and totals[rival] == totals[club] }
+  if is_tied { :level_at_top } else { :first_alone }
+}
+
 // Turns up to `count` of a team's losses into wins, and returns how many it found.
 pub fn Scenario.give_wins(
   edit self,

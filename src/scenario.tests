@@ -40,3 +40,10 @@ test "a rival is lifted at the other teams' cost, and the club keeps its total" 
   scenario.lift(league, club: 0, rival: 1, count)
   expect scenario.is_complete(league) and scenario.totals(league) == totals
 }
+
+test "each team's finish is read off the totals" {
+  tie = scenario_of([(1, 1), (0, 1)])
+  expect tie.finish(three_teams(), each(0, 1)) == :level_at_top
+  expect tie.finish(three_teams(), 2) == :below_top
+  expect scenario_of([(2, 0), (0, 1)]).finish(three_teams(), 0) == :first_alone
+}

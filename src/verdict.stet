@@ -48,10 +48,10 @@ pub fn decide(league: League, club: TeamId) -> Verdict {
   }
 }
 
-type Prospect = possible(Plan) | impossible(Group)
+pub type Prospect = possible(Plan) | impossible(Group)
 
 // Another win never hurts the club, so a binary search finds the fewest.
-fn search(league: League, club: TeamId, goal: Goal) -> Prospect {
+pub fn search(league: League, club: TeamId, goal: Goal) -> Prospect {
   require club < league.teams.size
   claim match result {
     :possible(plan) => plan.is_cheapest(league, club, goal)
