@@ -42,6 +42,11 @@ pub fn window(league: League, club: Size, opponent: Size) -> Window? {
   Window { fewest: try counts.min(), most: try counts.max() }
 }
 
+pub fn can_be_all_or_nothing(league: League, club: Size, opponent: Size) -> Bool {
+  endings(league, club, opponent)
+    .any(ending => ending.if_won == "first alone" and ending.if_lost == "below the top")
+}
+
 data Ending { other_wins: Int, if_won: Text, if_lost: Text }
 
 fn endings(league: League, club: Size, opponent: Size) -> List<Ending> {

@@ -39,7 +39,22 @@ pub fn Trip.stakes(self, league: League) -> Stakes {
   // Neither end of the range is given without results that show it.
   with_fewest = @close_finish(level, level.wins, chaser, :alone)
   _with_most = @close_finish(level, most, chaser, :alone)
-  :matters(level.wins, most, with_fewest)
+  :matters(level.wins, most, @all_or_nothing() else with_fewest)
+}
+
+// Results in which a win means first alone and a loss means below the top, if there are any. Only
+// the opponent gains by the loss, so it has to be the one that passes the club, and the fewer wins
+// the club has, the easier that is.
+fn Trip.all_or_nothing(self) -> Scenario? {
+  :possible(alone) = search(@won, @club, :alone) else return none
+  if alone.wins >= wins_to_hold_off(@lost, @club, :at_least_level)[@opponent] { return none }
+
+  others = @close_finish(alone, alone.wins, @opponent, :at_least_level)
+  if others.finish(@won, @club) != :first_alone or others.finish(@lost, @club) != :below_top {
+    panic("the results that make the game all or nothing failed their check")
+  }
+
+  others
 }
 
 // Changes a plan for `won` into results in which the club has `wins` other wins, and `rival` just

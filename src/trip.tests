@@ -57,3 +57,40 @@ test "the largest numbers are exact" {
   expect window(league_of([max_games, max_games], [(0, 1, max_games)]), 0, 1)
     == Window { fewest: 2_147_483_647, most: 2_147_483_647 }
 }
+
+fn shows_all_or_nothing(league: League, club: TeamId, opponent: TeamId) -> Bool {
+  trip = Trip.of(league, club, opponent) else panic("no game is left")
+  trip.stakes(league) is :matters(_, _, example)
+    and example.finish(trip.won, club) == :first_alone
+    and example.finish(trip.lost, club) == :below_top
+}
+
+test "the example is all or nothing, even if the club has to win other games for that" {
+  // T2's 8 wins call for three of the club's own, and T1 only keeps up if they're all against T3.
+  league = league_of([5, 5, 8, 0], [(0, 1, 4), (0, 3, 3)])
+  expect window(league, 0, 1) == Window { fewest: 2, most: 3 }
+  expect shows_all_or_nothing(league, 0, 1)
+}
+
+test "the example is all or nothing whenever some results are" (race: SmallRace) {
+  (league, club) = (race.league(), race.club())
+  for opponent in 0..league.teams.size {
+    if model.without_trip(league, club, opponent) is none { continue }
+    expect shows_all_or_nothing(league, club, opponent)
+      == model.can_be_all_or_nothing(league, club, opponent)
+  }
+}
+
+test "agrees in every league of four with up to two wins each and one other game for each pair" {
+  set_time_limit(120s)
+  pairs = [(0, 1), (2, 0), (0, 3), (1, 2), (3, 1), (2, 3)]
+  for standings in 0..81 {
+    wins = List.filled_by(4, team => standings / 3.pow(team) % 3)
+    for games in 0..64 {
+      others = List.filled_by(6, i => (pairs[i].0, pairs[i].1, (games >> i) & 1))
+      league = league_of(wins, others + [(2, 1, 1)])
+      expect window(league, 1, 2) == model.window(league, 1, 2)
+      expect shows_all_or_nothing(league, 1, 2) == model.can_be_all_or_nothing(league, 1, 2)
+    }
+  }
+}
