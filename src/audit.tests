@@ -1,7 +1,7 @@
 // Checks every line of a printed report against the league, as a doubting fan would. It calls none
 // of the program's code.
 import ./league { League, Series }
-import ./model { Fewest }
+import ./model { Fewest, Window }
 
 // Returns the fewest wins that the report gives. Its scenarios show that those are enough, but it
 // takes a model to know that fewer aren't.
@@ -48,6 +48,38 @@ pub fn read_certain_wins(league: League, club: Size, report: Str) -> Fewest {
 
   fan = Fan { league, club }
   fan.read_wins(blocks[2], "Wins that make it certain, whatever the other results:")
+}
+
+// Returns the range of other wins that a trip's report gives, or none if it says that the game
+// can't matter. Its example or its reason shows which is so, but it takes a model to check the
+// range.
+pub fn read_back_trip(league: League, club: Size, opponent: Size, report: Str) -> Window? {
+  fan = Fan { league, club }
+  blocks = report.split_text("\n\n").list()
+  game = "{fan.name(club)}: the game against {fan.name(opponent)}"
+  if blocks[0] == "{game} can't matter." {
+    if blocks[1].starts_with("Why the club is out") {
+      fan.check_proof(blocks[1..], is_out: true)
+    } else {
+      fan.check_first_place(blocks[1..])
+    }
+
+    return none
+  }
+
+  expect blocks[0] == "{game} can still matter." and blocks.size == 5
+  others = model.without_trip(league, club, opponent) else panic("no game is left")
+  traveler = Fan { league: others, club }
+  window = traveler.read_window(blocks[1])
+
+  expect blocks[2].lines()[0] == "One way for it to matter:"
+  totals = traveler.add_up(blocks[2].lines()[1..], if_none: "No other games are left.")
+  expect window.fewest <= totals[club] - fan.wins(club) <= window.most
+
+  if_won = fan.read_ending(blocks[3], "wins", model.with_win(totals, club))
+  if_lost = fan.read_ending(blocks[4], "loses", model.with_win(totals, opponent))
+  expect if_won != if_lost
+  window
 }
 
 type Fan { league: read League, club: Size }
@@ -133,22 +165,27 @@ fn Fan.replay(self, block: Str, finish: Str, wins: Int) -> List<Int> {
   lines = block.lines()
   expect lines[0] == "One way to finish {finish}, with {plural(wins, "more win")}:"
 
+  totals = @add_up(lines[1..], if_none: "No games are left.")
+  expect totals[@club] == @wins(@club) + wins
+  totals
+}
+
+fn Fan.add_up(self, lines: [Str], if_none: Str) -> List<Int> {
   to_play = @league.schedule.filter(series => series.games > 0)
-  expect lines.size == 2 + to_play.size
+  expect lines.size == 1 + to_play.size
   if to_play.is_empty() {
-    expect lines[1] == "  No games are left."
+    expect lines[0] == "  {if_none}"
   } else {
-    expect cells(lines[1]) == ["Games", "Won by"]
+    expect cells(lines[0]) == ["Games", "Won by"]
   }
 
   var totals = @league.teams.map(team => Int(team.wins))
   for i, series in to_play {
-    home_wins = @read_home_wins(lines[2 + i], series)
+    home_wins = @read_home_wins(lines[1 + i], series)
     totals[series.home] += home_wins
     totals[series.away] += series.games - home_wins
   }
 
-  expect totals[@club] == @wins(@club) + wins
   totals
 }
 
@@ -178,6 +215,36 @@ fn Fan.check_final_table(self, block: Str, totals: [Int]) {
     mark = if totals.count(total => total == totals[team]) > 1 { "=" } else { "" }
     expect rows[1 + i] == ["{place}{mark}", @name(team), "{totals[team]}"]
   }
+}
+
+fn Fan.read_window(self, block: Str) -> Window {
+  [title, fewest, most] = block.lines() else panic("expected a title and two rows")
+  expect title == "Wins in the club's other games with which it can matter:"
+  Window {
+    fewest: @read_needed(fewest, "Fewest") else panic("expected a number"),
+    most: @read_needed(most, "Most") else panic("expected a number"),
+  }
+}
+
+// Returns the club's finish.
+fn Fan.read_ending(self, block: Str, outcome: Str, totals: [Int]) -> Text {
+  (title, some(rows)) = block.cut('\n') else panic("expected a title and a table")
+  finish = model.finish(totals, @club)
+  expect title == "If the club {outcome}, it finishes {finish}:"
+  @check_final_table(rows, totals)
+  finish
+}
+
+fn Fan.check_first_place(self, blocks: [Str]) {
+  rivals = List.filled_by(@league.teams.size, team => team).filter(team => team != @club)
+  highest = rivals.map(rival => Fan { league: @league, club: rival }.best_total()).max()
+    else panic("expected a rival")
+  expect highest < @wins(@club)
+  expect blocks == [
+    "Why the club is sure to finish first alone:\n"
+      + "  The club already has {plural(@wins(@club), "win")}, "
+      + "and no rival's best total is more than {highest}.\n",
+  ]
 }
 
 fn Fan.check_proof(self, blocks: [Str], is_out: Bool) {

@@ -58,6 +58,13 @@ pub fn League.best_totals(self) -> List<Int> {
   totals
 }
 
+// The highest best total of any team but the club.
+pub fn League.best_of_rivals(self, club: TeamId) -> Int {
+  var totals = @best_totals()
+  _ = totals.remove(club)
+  totals.max() else panic("the club has a rival")
+}
+
 // How many games each team has left against the club.
 pub fn League.games_against(self, club: TeamId) -> List<Int> {
   var games = List.filled(@teams.size, 0)

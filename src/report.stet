@@ -5,7 +5,8 @@ import ./average { Average }
 import ./certainty { certain_wins, is_sure }
 import ./league { Goal, League, Series, TeamId }
 import ./rivals { Group, outpacing_is_enough }
-import ./scenario { Scenario, Score }
+import ./scenario { Finish, Scenario, Score }
+import ./trip { Stakes, Trip }
 import ./verdict { Plan, Verdict, is_fewest, is_possible, proves_impossible }
 
 pub fn describe(league: League, club: TeamId, verdict: Verdict) -> Text {
@@ -77,6 +78,28 @@ spec fn true_answer(league: League, club: TeamId) -> Str {
   }
 }
 
+pub fn describe_trip(league: League, trip: Trip, stakes: Stakes) -> Text {
+  report = Report { league, club: trip.club }
+  game = "{report.name(trip.club)}: the game against {report.name(trip.opponent)}"
+  sections: List<Text> = match stakes {
+    :matters(fewest, most, example) => {
+      won = Report { league: trip.won, club: trip.club }
+      lost = Report { league: trip.lost, club: trip.club }
+      [
+        "{game} can still matter.\n",
+        won.wins_that_matter(fewest, most),
+        "One way for it to matter:\n{won.results(example, if_none: "No other games are left.")}",
+        won.ending("wins", example),
+        lost.ending("loses", example),
+      ]
+    }
+    :out(rivals) => ["{game} can't matter.\n", report.proof_against(:at_least_level, rivals)]
+    :already_first => ["{game} can't matter.\n", report.proof_of_first_place()]
+  }
+
+  sections.join("\n")
+}
+
 type Report { league: read League, club: TeamId }
 
 fn Report.name(self, team: TeamId) -> Str { @league.teams[team].name }
@@ -119,11 +142,27 @@ fn Report.scenario(self, finish: Str, plan: Plan) -> Text {
     or (finish == "level at the top" and plan.is_cheapest_tie(@league, @club))
 
   "One way to finish {finish}, with {counted(plan.wins, "more win")}:\n"
-    + "{@results(plan.scenario)}\n{@final_table(plan.scenario)}"
+    + "{@results(plan.scenario, if_none: "No games are left.")}\n{@final_table(plan.scenario)}"
 }
 
-fn Report.results(self, scenario: Scenario) -> Text {
-  if @league.schedule.all(series => series.games == 0) { return "  No games are left.\n" }
+fn Report.wins_that_matter(self, fewest: Size, most: Size) -> Text {
+  "Wins in the club's other games with which it can matter:\n"
+    + indented_table([["Fewest", @needed(fewest)], ["Most", @needed(most)]], [])
+}
+
+fn Report.ending(self, outcome: Str, others: Scenario) -> Text {
+  finish = finish_in_words(others.finish(@league, @club))
+  "If the club {outcome}, it finishes {finish}:\n{@final_table(others)}"
+}
+
+table finish_in_words(finish: Finish) -> Str {
+  :first_alone  => "first alone"
+  :level_at_top => "level at the top"
+  :below_top    => "below the top"
+}
+
+fn Report.results(self, scenario: Scenario, if_none: Str) -> Text {
+  if @league.schedule.all(series => series.games == 0) { return "  {if_none}\n" }
 
   var rows: List<List<Text>> = [["Games", "Won by"]]
   for i, series in @league.schedule {
@@ -156,6 +195,12 @@ fn Report.final_table(self, scenario: Scenario) -> Text {
   }
 
   indented_table(rows, [:left, :left, :right])
+}
+
+fn Report.proof_of_first_place(self) -> Text {
+  "Why the club is sure to finish first alone:\n"
+    + "  The club already has {counted(@league.teams[@club].wins, "win")}, "
+    + "and no rival's best total is more than {@league.best_of_rivals(@club)}.\n"
 }
 
 fn Report.proof_against(self, goal: Goal, rivals: Group) -> Text {

@@ -1,6 +1,6 @@
 import ./audit
 import ./model
-import ./samples { SmallRace, league_of, tight_league }
+import ./samples { Few, SmallRace, league_of, tight_league }
 import ./verdict { decide }
 
 fn report_on(league: League, club: TeamId = 0) -> Text {
@@ -221,4 +221,54 @@ test "the first line says what the club is sure of, only if it can't finish belo
     (league_of([9, 8, 8], [(1, 2, 2)]), "can still finish level at the top, but not first alone"),
   )
   expect report_on(league).lines()[0] == "T0: {answer}."
+}
+
+fn trip_report_on(league: League, club: TeamId, opponent: TeamId) -> Text? {
+  trip = try Trip.of(league, club, opponent)
+  describe_trip(league, trip, trip.stakes(league))
+}
+
+fn expect_true_trip_reports(league: League, club: TeamId) {
+  for opponent in 0..league.teams.size {
+    report = trip_report_on(league, club, opponent) else continue
+    expect audit.read_back_trip(league, club, opponent, report)
+      == model.window(league, club, opponent)
+    expect (report.contains("finishes first alone:") and report.contains("finishes below the top:"))
+      == model.can_be_all_or_nothing(league, club, opponent)
+  }
+}
+
+test "every line of a trip's report is true" (race: SmallRace) {
+  expect_true_trip_reports(race.league(), race.club())
+}
+
+test "every line about a trip is true in each league of three with up to three games a pair" {
+  set_time_limit(120s)
+  pairs = [(0, 1), (1, 2), (2, 0)]
+  for standings in 0..27 {
+    wins = List.filled_by(3, team => standings / 3.pow(team) % 3)
+    for games in 0..64 {
+      schedule = List.filled_by(3, i => (pairs[i].0, pairs[i].1, games / 4.pow(i) % 4))
+      expect_true_trip_reports(league_of(wins, schedule), club: 1)
+    }
+  }
+}
+
+// The club is seldom safe in a tight league, so it gets a head start of up to what makes it so.
+test "a trip in a full-sized league adds up, and a club that's out gets its usual proof" (
+  seed: u32,
+  head_start: Few,
+) {
+  tight = tight_league(seed)
+  to_be_sure = max(tight.best_of_rivals(0) + 1 - tight.teams[0].wins, 0)
+  var teams = tight.teams
+  teams[0].wins += [0, 0, 1, to_be_sure / 2, to_be_sure][head_start]
+  league = League { teams, schedule: tight.schedule }
+
+  (_, why_out) = report_on(league).cut_text("Why the club is out:")
+  for opponent in 0..min(teams.size, 6) {
+    report = trip_report_on(league, 0, opponent) else continue
+    _ = audit.read_back_trip(league, 0, opponent, report)
+    expect report.cut_text("Why the club is out:").1 == why_out
+  }
 }
