@@ -1,12 +1,19 @@
-// race TEAM [FILE]
+// race TEAM [FILE] [--trip OPPONENT]
 import cli
 import io
 import system
 import ./input
+import ./league { League, TeamId }
 import ./report
+import ./trip { Trip }
 import ./verdict
 
 // Decides whether a team can still finish first, and shows a scenario or a proof.
+// Unless the team is out, it also gives the wins that make first place certain, whatever the other
+// results, and says if the team is sure of it already.
+//
+// With --trip, it decides whether one game can still matter: whether winning it and losing it can
+// give the club different finishes (first alone, level at the top or below the top).
 //
 // List each team's wins, and then the games left, with a count if there's more than one:
 //
@@ -21,9 +28,10 @@ import ./verdict
 data Options {
   team: Text,             // the club to ask about, in quotes if its name has spaces
   file: cli.FileOrDash?,  // the league, which is read from standard input if this is left out
+  trip: Text?,            // report on the last game that's listed against this team, home or away
 }
 
-Options is cli.Cli { team as "TEAM", file as "FILE" }
+Options is cli.Cli { team as "TEAM", file as "FILE", trip as "--trip OPPONENT" }
 
 table Trouble  | exit_code: u8 {
   bad_input    | 1
@@ -33,7 +41,7 @@ table Trouble  | exit_code: u8 {
 
 data Failure { trouble: Trouble, message: Text }
 
-fn answer(team: Str, bytes: [u8]) -> Text {
+fn answer(team: Str, bytes: [u8], trip_to: Str? = none) -> Text {
   // Nobody gets a verdict from a file that doesn't say which games are left.
   claim if succeeds { input.has_games_heading(bytes) }
 
@@ -46,12 +54,26 @@ fn answer(team: Str, bytes: [u8]) -> Text {
     fail Failure { trouble: :bad_input, message }
   }
 
-  club = input.find_team(league, team) else {
-    names = league.teams.map(known => known.name).join(", ")
-    fail Failure { trouble: :bad_input, message: "\"{team}\" isn't one of the teams: {names}" }
-  }
+  club = team_named(league, team)
+  if trip_to is some(name) { return answer_trip(league, club, team_named(league, name)) }
 
   report.describe(league, club, verdict.decide(league, club))
+}
+
+fn answer_trip(league: League, club: TeamId, opponent: TeamId) -> Text {
+  trip = Trip.of(league, club, opponent) else {
+    pair = "{league.teams[club].name} and {league.teams[opponent].name}"
+    fail Failure { trouble: :bad_input, message: "no game is left between {pair}" }
+  }
+
+  report.describe_trip(league, trip, trip.stakes(league))
+}
+
+fn team_named(league: League, name: Str) -> TeamId {
+  input.find_team(league, name) else {
+    names = league.teams.map(known => known.name).join(", ")
+    fail Failure { trouble: :bad_input, message: "\"{name}\" isn't one of the teams: {names}" }
+  }
 }
 
 fn run(options: Options) {
@@ -59,7 +81,7 @@ fn run(options: Options) {
     fail Failure { trouble: :read_failed, message: "{e}" }
   }
 
-  text = answer(options.team, bytes)
+  text = answer(options.team, bytes, trip_to: options.trip)
   io.with_stdout(print => print(text)) catch e {
     fail Failure { trouble: :write_failed, message: "the output is incomplete: {e}" }
   }

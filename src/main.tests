@@ -44,6 +44,13 @@ test "from the file to the printed report, the club that's named gets a true ans
 
   printed = answer(teams[race.club()].name.lower_ascii(), file)
   expect audit.read_back(league, race.club(), printed) == model.fewest_wins(league, race.club())
+
+  for opponent, team in teams {
+    if model.without_trip(league, race.club(), opponent) is none { continue }
+    about_trip = answer(teams[race.club()].name, file, trip_to: team.name.upper_ascii())
+    expect audit.read_back_trip(league, race.club(), opponent, about_trip)
+      == model.window(league, race.club(), opponent)
+  }
 }
 
 test "each club in the example gets a whole report" with scenarios {
@@ -257,6 +264,145 @@ test "a club that can be caught but not passed is sure to finish at least level"
     """)
 }
 
+test "a trip is shown results in which it decides everything" with scenarios {
+  file = "[standings]\nOtters: 10\nHerons: 12\nRed Kites: 9\n[games]\n"
+    + "Otters vs Herons\nOtters vs Red Kites\nRed Kites vs Herons\nHerons vs Otters\nOtters vs Herons: 0\n"
+  expect_report("Otters --trip Herons", file, """
+    Otters: the game against Herons can still matter.
+
+    Wins in the club's other games with which it can matter:
+      Fewest  1 of 2
+      Most    2 of 2
+
+    One way for it to matter:
+      Games                Won by
+      Otters vs Herons     Otters (1)
+      Otters vs Red Kites  Otters (1)
+      Red Kites vs Herons  Red Kites (1)
+
+    If the club wins, it finishes first alone:
+      Place  Team       Wins
+      1      Otters       13
+      2      Herons       12
+      3      Red Kites    10
+
+    If the club loses, it finishes below the top:
+      Place  Team       Wins
+      1      Herons       13
+      2      Otters       12
+      3      Red Kites    10
+    """)
+}
+
+test "the last game of all can matter, and the opponent is named as the club is" with scenarios {
+  file = "[standings]\nOtters: 11\nHerons: 12\nRed Kites: 10\nVoles: 3\n[games]\n"
+    + "Red Kites vs Otters\n"
+  expect_report("--trip 'red  kites' otters -", file, """
+    Otters: the game against Red Kites can still matter.
+
+    Wins in the club's other games with which it can matter:
+      Fewest  0 of 0
+      Most    0 of 0
+
+    One way for it to matter:
+      No other games are left.
+
+    If the club wins, it finishes level at the top:
+      Place  Team       Wins
+      1=     Otters       12
+      1=     Herons       12
+      3      Red Kites    10
+      4      Voles         3
+
+    If the club loses, it finishes below the top:
+      Place  Team       Wins
+      1      Herons       12
+      2=     Otters       11
+      2=     Red Kites    11
+      4      Voles         3
+    """)
+}
+
+test "a trip can be one of billions of games" with scenarios {
+  file = "[standings]\nOtters: 0\nHerons: 0\n[games]\nOtters vs Herons: 4294967295\n"
+  expect_report("Otters --trip Herons", file, """
+    Otters: the game against Herons can still matter.
+
+    Wins in the club's other games with which it can matter:
+      Fewest  2147483647 of 4294967294
+      Most    2147483647 of 4294967294
+
+    One way for it to matter:
+      Games             Won by
+      Otters vs Herons  Otters (2147483647), Herons (2147483647)
+
+    If the club wins, it finishes first alone:
+      Place  Team          Wins
+      1      Otters  2147483648
+      2      Herons  2147483647
+
+    If the club loses, it finishes below the top:
+      Place  Team          Wins
+      1      Herons  2147483648
+      2      Otters  2147483647
+    """)
+}
+
+test "a trip can't matter to a club that's out" with scenarios {
+  expect_report("Voles --trip Otters", river.utf8_lossy(), """
+    Voles: the game against Otters can't matter.
+
+    Why the club is out:
+      Wins so far for Herons     15
+      Wins so far for Red Kites  15
+      Games left among them       2
+      Their total, at least      32
+
+      These 2 rivals must average at least 32 / 2 = 16.
+      So one of them reaches 16 wins, which beats the club's best total of 15.
+    """)
+}
+
+test "a trip can't matter to a club that's sure to finish first alone" with scenarios {
+  file = "[standings]\nOtters: 14\nHerons: 11\nRed Kites: 9\n[games]\n"
+    + "Otters vs Herons\nHerons vs Red Kites\nRed Kites vs Otters: 2\n"
+  printed = """
+    Otters: the game against Red Kites can't matter.
+
+    Why the club is sure to finish first alone:
+      The club already has 14 wins, and no rival's best total is more than 13.
+    """
+  with_tool(() => {
+    write_file("league.txt", file)
+    expect run_command("Otters league.txt --trip 'Red Kites'")
+      == CommandResult { stdout: "{printed}\n" }
+  })
+}
+
+test "a trip needs a game between two of the teams, even if the club is out" with scenarios {
+  file = "[standings]\nOtters: 2\nHerons: 9\nRed Kites: 4\n[games]\n"
+    + "Otters vs Herons: 0\nOtters vs Red Kites\n"
+  (arguments, message) = each(
+    ("Otters --trip Herons", "no game is left between Otters and Herons"),
+    ("herons --trip 'RED KITES'", "no game is left between Herons and Red Kites"),
+    ("otters --trip OTTERS", "no game is left between Otters and Otters"),
+    ("Otters --trip Moles", `"Moles" isn't one of the teams: Otters, Herons, Red Kites`),
+    ("Otters --trip ''", `"" isn't one of the teams: Otters, Herons, Red Kites`),
+    ("Voles --trip Moles", `"Voles" isn't one of the teams: Otters, Herons, Red Kites`),
+  )
+  with_tool(() => {
+    expect run_command(arguments, input: file) == refusal(1, message)
+    expect run_command(arguments, input: "[standings]\nA: 1") == refusal(1, missing_heading)
+  })
+}
+
+test "--trip with no name is a wrong command line" with scenarios {
+  with_tool(() => {
+    ran = run_command("Otters river --trip")
+    expect ran.exit_code == 2 and ran.stdout == "" and ran.stderr.contains("--trip")
+  })
+}
+
 // An entry is a team or a game, to suit the heading above it.
 type LineKind = entry | comment | standings_heading | games_heading
 
@@ -317,6 +463,12 @@ test "a league gets a true answer if it has a [games] heading anywhere, and none
 test "the help shows how to write a league" with scenarios {
   with_tool(() => {
     expect run_command("--help").stdout.contains("[standings]\n")
+  })
+}
+
+test "the help explains the wins that are certain, and the trip" with scenarios {
+  with_tool(() => {
+    expect run_command("--help").stdout.contains(each("certain", "--trip OPPONENT", "matter"))
   })
 }
 

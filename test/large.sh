@@ -23,6 +23,13 @@ expect_text 'To finish at least level  150 of 300'
 expect_text 'To finish first alone     300 of 300'
 expect_text 'To finish at least level  300 of 300'
 
+# A win is the club's 150th with 149 others. Even with all 299, the opponent can win all its games.
+"$PROGRAM" T7 round_robin --trip T200 > out
+expect_text 'Fewest  149 of 299'
+expect_text 'Most    299 of 299'
+expect_text 'If the club wins, it finishes first alone:'
+expect_text 'If the club loses, it finishes below the top:'
+
 # 20,000 rivals play in a chain. Those at the ends have no room for a win, and the rest have room for
 # one, which leaves one game too many. The proof needs every one of them.
 awk 'BEGIN {
@@ -50,3 +57,8 @@ printf '[standings]\nA: 4294967295\nB: 4294967295\n[games]\nA vs B: 4294967295\n
 "$PROGRAM" A widest > out
 expect_text 'best total is 8589934590'
 expect_text 'To finish first alone     2147483648 of 4294967295'
+
+"$PROGRAM" A widest --trip B > out
+expect_text 'Most    2147483647 of 4294967294'
+expect_text '1      A     6442450943'
+expect_text '1      B     6442450943'

@@ -33,6 +33,13 @@ expect_text out '21 / 2 = 10 1/2'
 expect_exit 0 "$PROGRAM" 'red kites' < league
 expect_text out 'Red Kites vs Herons  Red Kites (1)'
 
+# The file is still the second operand, and so may be read, when an option comes before it.
+expect_exit 0 "$PROGRAM" --trip Herons 'Red Kites' league
+expect_text out 'Red Kites: the game against Herons can still matter.'
+
+expect_exit 1 "$PROGRAM" Otters --trip Herons league
+expect_text err 'race: no game is left between Otters and Herons'
+
 expect_exit 1 "$PROGRAM" Moles league
 expect_text err "isn't one of the teams"
 
