@@ -25,6 +25,14 @@ pub spec fn League.games_to_play(self, team: Int) -> Int {
   @schedule.sum(series => if series.home == team or series.away == team { series.games } else { 0 })
 }
 
+pub spec fn games_between(schedule: [Series], one: Int, other: Int) -> Int {
+  schedule.sum(series => if series.is_between(one, other) { series.games } else { 0 })
+}
+
+pub spec fn Series.is_between(self, one: Int, other: Int) -> Bool {
+  (@home == one and @away == other) or (@home == other and @away == one)
+}
+
 pub fn Series.games_of(self, team: TeamId) -> Int {
   if @home == team or @away == team { @games } else { 0 }
 }
@@ -49,6 +57,9 @@ pub fn League.best_total(self, team: TeamId) -> Int {
 
 // Every team's best total, in one pass over the schedule.
 pub fn League.best_totals(self) -> List<Int> {
+  claim result.size == @teams.size
+  claim every team in 0..result.size { result[team] == @wins_of(team) + @games_to_play(team) }
+
   var totals = @teams.map(team => Int(team.wins))
   for series in @schedule {
     totals[series.home] += series.games
@@ -67,6 +78,9 @@ pub fn League.best_of_rivals(self, club: TeamId) -> Int {
 
 // How many games each team has left against the club.
 pub fn League.games_against(self, club: TeamId) -> List<Int> {
+  claim result.size == @teams.size
+  claim every team in 0..result.size { result[team] == games_between(@schedule, club, team) }
+
   var games = List.filled(@teams.size, 0)
   for series in @schedule {
     if series.home == club { games[series.away] += series.games }

@@ -2,7 +2,7 @@
 // a verb.
 import unicode
 import ./average { Average }
-import ./certainty { certain_wins, is_sure }
+import ./certainty { certain_wins, is_certain, is_sure, results_exist }
 import ./league { Goal, League, Series, TeamId }
 import ./rivals { Group, outpacing_is_enough }
 import ./scenario { Finish, Scenario, Score }
@@ -17,7 +17,13 @@ pub fn describe(league: League, club: TeamId, verdict: Verdict) -> Text {
   report = Report { league, club }
   certain_alone = certain_wins(league, club, :alone)
   certain_level = certain_wins(league, club, :at_least_level)
-  headline = report.headline(short_answer(verdict, certain_alone == 0, certain_level == 0))
+  answer = short_answer(verdict, certain_alone == 0, certain_level == 0)
+
+  // Otherwise a club could be both sure of a finish and out of the race.
+  proof results_exist(league)
+  prove answer == true_answer(league, club)
+
+  headline = report.headline(answer)
   sections: List<Text> = match verdict {
     :out(rivals) => [
       headline,
@@ -120,6 +126,9 @@ fn Report.fewest_wins(self, alone: Size?, at_least_level: Size?) -> Text {
 }
 
 fn Report.wins_for_certain(self, alone: Size?, at_least_level: Size?) -> Text {
+  proved require is_certain(alone, @league, @club, :alone)
+  proved require is_certain(at_least_level, @league, @club, :at_least_level)
+
   "Wins that make it certain, whatever the other results:\n" + @wins_table(alone, at_least_level)
 }
 
