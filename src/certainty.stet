@@ -11,6 +11,7 @@ pub fn certain_wins(league: League, club: TeamId, goal: Goal) -> Size? {
   require club < league.teams.size
   claim is_certain(result, league, club, goal)
   claim (result == 0) == is_sure(league, club, goal)
+  claim if result == 0 and goal == :alone { league.keeps_rivals_below(league.wins_of(club), club) }
 
   to_hold_off = wins_to_hold_off(league, club, goal)
   chaser = to_hold_off.find_max_by(wins => wins) else panic("the club is one of the teams")

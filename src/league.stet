@@ -71,9 +71,22 @@ pub fn League.best_totals(self) -> List<Int> {
 
 // The highest best total of any team but the club.
 pub fn League.best_of_rivals(self, club: TeamId) -> Int {
+  require club < @teams.size
+  claim @is_best_of_rivals(result, club)
+
   var totals = @best_totals()
   _ = totals.remove(club)
   totals.max() else panic("the club has a rival")
+}
+
+pub spec fn League.is_best_of_rivals(self, total: Int, club: TeamId) -> Bool {
+  @keeps_rivals_below(total + 1, club) and not @keeps_rivals_below(total, club)
+}
+
+pub spec fn League.keeps_rivals_below(self, total: Int, club: TeamId) -> Bool {
+  every rival in 0..@teams.size {
+    rival == club or @wins_of(rival) + @games_to_play(rival) < total
+  }
 }
 
 // How many games each team has left against the club.
@@ -93,11 +106,27 @@ pub fn League.games_against(self, club: TeamId) -> List<Int> {
 // The league once `winner` has won a game of the series at `at`.
 pub fn League.after(self, at: Size, winner: TeamId) -> League {
   require at < @schedule.size, @schedule[at].games_of(winner) > 0
+  claim result.is_after(self, at, winner)
 
   var teams = @teams, schedule = @schedule
   teams[winner].wins += 1
   schedule[at].games -= 1
   League { teams, schedule }
+}
+
+// The winner has one more win, that series has one game fewer, and nothing else has changed.
+pub spec fn League.is_after(self, before: League, at: Int, winner: TeamId) -> Bool {
+  @teams.size == before.teams.size
+    and @schedule.size == before.schedule.size
+    and every team in 0..@teams.size {
+      @teams[team].name == before.teams[team].name
+        and @wins_of(team) == before.wins_of(team) + (if team == winner { 1 } else { 0 })
+    }
+    and every i, series in @schedule {
+      series.home == before.schedule[i].home
+        and series.away == before.schedule[i].away
+        and series.games == before.schedule[i].games - (if i == at { 1 } else { 0 })
+    }
 }
 
 // A way to finish first. `lead` is how far ahead of every rival the club has to end, at least.

@@ -85,6 +85,12 @@ spec fn true_answer(league: League, club: TeamId) -> Str {
 }
 
 pub fn describe_trip(league: League, trip: Trip, stakes: Stakes) -> Text {
+  proved require trip.is_in(league), stakes.is_right(league, trip)
+  claim result.starts_with(
+    "{league.teams[trip.club].name}: the game against {league.teams[trip.opponent].name} "
+      + if trip.can_matter() { "can still matter.\n" } else { "can't matter.\n" }
+  )
+
   report = Report { league, club: trip.club }
   game = "{report.name(trip.club)}: the game against {report.name(trip.opponent)}"
   sections: List<Text> = match stakes {
@@ -207,6 +213,8 @@ fn Report.final_table(self, scenario: Scenario) -> Text {
 }
 
 fn Report.proof_of_first_place(self) -> Text {
+  proved require @league.keeps_rivals_below(@league.wins_of(@club), @club)
+
   "Why the club is sure to finish first alone:\n"
     + "  The club already has {counted(@league.teams[@club].wins, "win")}, "
     + "and no rival's best total is more than {@league.best_of_rivals(@club)}.\n"

@@ -73,8 +73,14 @@ pub fn Scenario.totals(self, league: League) -> List<Int> {
 
 pub type Finish = first_alone | level_at_top | below_top
 
+pub spec fn Scenario.true_finish(self, league: League, club: TeamId) -> Finish {
+  if @reaches(league, club, :alone) { return :first_alone }
+  if @reaches(league, club, :at_least_level) { :level_at_top } else { :below_top }
+}
+
 pub fn Scenario.finish(self, league: League, club: TeamId) -> Finish {
   require @scores.size == league.schedule.size, club < league.teams.size
+  claim result == @true_finish(league, club)
 
   totals = @totals(league)
   if totals.any(total => total > totals[club]) { return :below_top }

@@ -2,20 +2,52 @@
 //
 // It does so just when a win leaves the club at least level, and a loss doesn't leave it first
 // alone. The first takes enough wins in the club's other games, and the second few enough.
-import ./certainty { certain_wins, wins_to_hold_off }
+part proofs/trip
+
+import ./certainty {
+  certain_wins, enough_wins_are_safe, holds_off, rival_is_capped, wins_to_hold_off,
+}
 import ./league { Goal, League, TeamId }
 import ./rivals { Group }
-import ./scenario { Scenario }
-import ./verdict { Plan, decide, search }
+import ./scenario { Scenario, wins_fit_in_games, wins_in_first }
+import ./verdict { Plan, decide, is_possible, needs_at_least, proves_impossible, search }
 
 // `won` and `lost` are the league after that game. They have the same games left, so one scenario
 // for those plays out in both.
-pub data Trip { club: TeamId, opponent: TeamId, won: League, lost: League }
+pub type Trip {
+  pub readonly club: TeamId,
+  pub readonly opponent: TeamId,
+  pub readonly won: League,
+  pub readonly lost: League,
+}
+  claim @club != @opponent, @club < @won.teams.size, @opponent < @won.teams.size
+  claim @won.teams.size == @lost.teams.size, @won.schedule == @lost.schedule
+
+  // The two differ in who won that one game, and in nothing else.
+  claim every team in 0..@won.teams.size {
+    @won.wins_of(team) - @lost.wins_of(team)
+      == if team == @club { 1 } else if team == @opponent { -1 } else { 0 }
+  }
 
 // Takes a game from the last series in which the two have any left, if there is one.
 pub fn Trip.of(league: League, club: TeamId, opponent: TeamId) -> Trip? {
+  claim (result is none) == (last_meeting(league, club, opponent) is none)
+  claim if result is some(trip) {
+    trip.club == club and trip.opponent == opponent and trip.is_in(league)
+  }
+
   at = try league.schedule.find_last_where(series => series.has_game_between(club, opponent))
   Trip { club, opponent, won: league.after(at, club), lost: league.after(at, opponent) }
+}
+
+spec fn last_meeting(league: League, club: TeamId, opponent: TeamId) -> Int? {
+  league.schedule.find_last_where(series => series.games > 0 and series.is_between(club, opponent))
+}
+
+pub spec fn Trip.is_in(self, league: League) -> Bool {
+  last_meeting(league, @club, @opponent) is some(at)
+    and @won.is_after(league, at, @club)
+    and @lost.is_after(league, at, @opponent)
 }
 
 pub type Stakes =
@@ -23,10 +55,27 @@ pub type Stakes =
   | out(rivals: Group)
   | already_first
 
+pub spec fn Stakes.is_right(self, league: League, trip: Trip) -> Bool {
+  (self is :matters(_, _, _)) == trip.can_matter() and match self {
+    :matters(fewest, most, example) =>
+      trip.matters_from(fewest, to: most) and trip.is_shown_by(example)
+    :out(rivals) => proves_impossible(rivals, league, trip.club, :at_least_level)
+    :already_first => league.keeps_rivals_below(league.wins_of(trip.club), trip.club)
+  }
+}
+
 pub fn Trip.stakes(self, league: League) -> Stakes {
-  if certain_wins(league, @club, :alone) == 0 { return :already_first }
+  proved require @is_in(league)
+  claim result.is_right(league, self)
+
+  if certain_wins(league, @club, :alone) == 0 {
+    proof first_place_is_settled(self, league)
+    return :already_first
+  }
 
   :possible(level) = search(@won, @club, :at_least_level) else {
+    proof no_win_is_enough(self)
+
     // The fans are shown the ordinary report's group.
     :out(rivals) = decide(league, @club) else panic("a win can't put the club out")
     return :out(rivals)
@@ -35,6 +84,7 @@ pub fn Trip.stakes(self, league: League) -> Stakes {
   to_hold_off = wins_to_hold_off(@lost, @club, :alone)
   chaser = to_hold_off.find_max_by(wins => wins) else panic("the club is one of the teams")
   most = min(to_hold_off[chaser] - 1, @lost.games_left(@club))
+  proof wins_are_in_range(self, level.wins, to_hold_off[chaser])
 
   // Neither end of the range is given without results that show it.
   with_fewest = @close_finish(level, level.wins, chaser, :alone)
@@ -46,7 +96,13 @@ pub fn Trip.stakes(self, league: League) -> Stakes {
 // the opponent gains by the loss, so it has to be the one that passes the club, and the fewer wins
 // the club has, the easier that is.
 fn Trip.all_or_nothing(self) -> Scenario? {
+  claim if result is some(others) { @is_all_or_nothing(others) }
+  claim if result is none {
+    every others: Scenario { not @is_all_or_nothing(others) }
+  }
+
   :possible(alone) = search(@won, @club, :alone) else return none
+  proof opponent_must_pass(self, alone.wins)
   if alone.wins >= wins_to_hold_off(@lost, @club, :at_least_level)[@opponent] { return none }
 
   others = @close_finish(alone, alone.wins, @opponent, :at_least_level)
@@ -60,6 +116,8 @@ fn Trip.all_or_nothing(self) -> Scenario? {
 // Changes a plan for `won` into results in which the club has `wins` other wins, and `rival` just
 // keeps it from the goal after a loss. No other rival gains, so a win is as good as in the plan.
 fn Trip.close_finish(self, plan: Plan, wins: Size, rival: TeamId, goal: Goal) -> Scenario {
+  claim @matters_in(result), result.new_wins(@won, @club) == wins
+
   var others = plan.scenario
   _ = others.give_wins(@lost, @club, wins - plan.wins, against: _ => true)
   totals = others.totals(@lost)
@@ -76,4 +134,36 @@ fn Trip.close_finish(self, plan: Plan, wins: Size, rival: TeamId, goal: Goal) ->
   }
 
   others
+}
+
+// Each of the other games has one winner, and then a win and a loss give different finishes.
+pub spec fn Trip.matters_in(self, others: Scenario) -> Bool {
+  others.settles(@won) and others.true_finish(@won, @club) != others.true_finish(@lost, @club)
+}
+
+pub spec fn Trip.can_matter(self) -> Bool {
+  any others: Scenario { @matters_in(others) }
+}
+
+// It can matter with each of those numbers of other wins, and not with fewer or more.
+pub spec fn Trip.matters_from(self, fewest: Int, to: Int) -> Bool {
+  any others: Scenario {
+    @matters_in(others) and others.new_wins(@won, @club) == fewest
+  }
+    and any others: Scenario { @matters_in(others) and others.new_wins(@won, @club) == to }
+    and every others: Scenario {
+      if @matters_in(others) { fewest <= others.new_wins(@won, @club) <= to }
+    }
+}
+
+pub spec fn Trip.is_shown_by(self, example: Scenario) -> Bool {
+  @matters_in(example) and every others: Scenario {
+    if @is_all_or_nothing(others) { @is_all_or_nothing(example) }
+  }
+}
+
+spec fn Trip.is_all_or_nothing(self, others: Scenario) -> Bool {
+  others.settles(@won)
+    and others.reaches(@won, @club, :alone)
+    and not others.reaches(@lost, @club, :at_least_level)
 }

@@ -96,7 +96,7 @@ spec fn Plan.works(self, league: League, club: TeamId, goal: Goal) -> Bool {
     and @scenario.reaches(league, club, goal)
 }
 
-spec fn needs_at_least(league: League, club: TeamId, goal: Goal, wins: Int) -> Bool {
+pub spec fn needs_at_least(league: League, club: TeamId, goal: Goal, wins: Int) -> Bool {
   every scenario: Scenario {
     if scenario.settles(league) and scenario.reaches(league, club, goal) {
       scenario.new_wins(league, club) >= wins
