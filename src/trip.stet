@@ -9,7 +9,7 @@ import ./certainty {
 }
 import ./league { Goal, League, TeamId }
 import ./rivals { Group }
-import ./scenario { Scenario, wins_fit_in_games, wins_in_first }
+import ./scenario { Scenario, wins_fit_in_games }
 import ./verdict { Plan, decide, is_possible, needs_at_least, proves_impossible, search }
 
 // `won` and `lost` are the league after that game. They have the same games left, so one scenario
@@ -147,13 +147,13 @@ pub spec fn Trip.can_matter(self) -> Bool {
 
 // It can matter with each of those numbers of other wins, and not with fewer or more.
 pub spec fn Trip.matters_from(self, fewest: Int, to: Int) -> Bool {
-  any others: Scenario {
-    @matters_in(others) and others.new_wins(@won, @club) == fewest
+  @can_matter_with(fewest) and @can_matter_with(to) and every others: Scenario {
+    if @matters_in(others) { fewest <= others.new_wins(@won, @club) <= to }
   }
-    and any others: Scenario { @matters_in(others) and others.new_wins(@won, @club) == to }
-    and every others: Scenario {
-      if @matters_in(others) { fewest <= others.new_wins(@won, @club) <= to }
-    }
+}
+
+spec fn Trip.can_matter_with(self, wins: Int) -> Bool {
+  any others: Scenario { @matters_in(others) and others.new_wins(@won, @club) == wins }
 }
 
 pub spec fn Trip.is_shown_by(self, example: Scenario) -> Bool {

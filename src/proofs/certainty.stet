@@ -28,30 +28,6 @@ pub proof fn rival_is_capped(league: League, scenario: Scenario, club: TeamId, r
     <= most_new_wins(league, club, rival, scenario.new_wins(league, club))
 
   wins_fit_in_games(league, scenario, rival, league.schedule.size)
-  meetings_have_one_winner(league, scenario, club, rival, league.schedule.size)
-}
-
-proof fn meetings_have_one_winner(
-  league: League,
-  scenario: Scenario,
-  club: TeamId,
-  rival: TeamId,
-  count: Int,
-) {
-  require scenario.settles(league), rival != club, 0 <= count <= league.schedule.size
-
-  spec first = league.schedule[..count]
-  claim wins_in_first(league.schedule, scenario.scores, count, club)
-      + wins_in_first(league.schedule, scenario.scores, count, rival)
-    <= first.sum(series => series.games_of(club))
-      + first.sum(series => series.games_of(rival))
-      - games_between(first, club, rival)
-
-  decreases count
-
-  if count > 0 {
-    meetings_have_one_winner(league, scenario, club, rival, count - 1)
-  }
 }
 
 proof fn rival_can_spoil(league: League, club: TeamId, rival: TeamId, goal: Goal, wins: Int) {
@@ -64,10 +40,6 @@ proof fn rival_can_spoil(league: League, club: TeamId, rival: TeamId, goal: Goal
   spec worst = Worst { club, rival, elsewhere, against: wins - elsewhere }
   spec scenario = Scenario { scores: range_list(0, size).map(at => worst.score(league, at)) }
   worst_adds_up(league, scenario, worst, size)
-  prove scenario.settles(league)
-  prove scenario.new_wins(league, club) == wins
-  prove scenario.new_wins(league, rival) == most_new_wins(league, club, rival, wins)
-  prove not scenario.reaches(league, club, goal)
 }
 
 pub proof fn results_exist(league: League) {

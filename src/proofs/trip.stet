@@ -1,19 +1,14 @@
 // Why the results that aren't shown can't make the game matter.
 part of trip
 
-proof fn win_is_no_worse(trip: Trip, others: Scenario) {
-  claim if others.reaches(trip.lost, trip.club, :alone) {
-    others.reaches(trip.won, trip.club, :alone)
-  }
-
-  claim if others.reaches(trip.lost, trip.club, :at_least_level) {
-    others.reaches(trip.won, trip.club, :at_least_level)
-  }
-}
-
 proof fn no_win_is_enough(trip: Trip) {
   require not is_possible(trip.won, trip.club, :at_least_level)
-  claim every others: Scenario { not trip.matters_in(others) } by { win_is_no_worse(trip, others) }
+  claim every others: Scenario { not trip.matters_in(others) } by {
+    // A loss never gives a better finish than a win, so it leaves the club below the top too.
+    prove if others.reaches(trip.lost, trip.club, :at_least_level) {
+      others.reaches(trip.won, trip.club, :at_least_level)
+    }
+  }
 }
 
 proof fn first_place_is_settled(trip: Trip, league: League) {
@@ -28,8 +23,6 @@ proof fn first_place_is_settled(trip: Trip, league: League) {
           one_game_fewer(league, trip.lost, at, trip.opponent, rival, league.schedule.size)
         }
       }
-
-      win_is_no_worse(trip, others)
     }
   }
 }
@@ -70,8 +63,6 @@ proof fn wins_are_in_range(trip: Trip, fewest: Int, safe: Int) {
     }
   } by {
     enough_wins_are_safe(trip.lost, trip.club, :alone, safe)
-    win_is_no_worse(trip, others)
-    wins_fit_in_games(trip.lost, others, trip.club, trip.lost.schedule.size)
   }
 }
 
