@@ -28,6 +28,8 @@ None.
   teams doesn't count. Games have no dates, so every other game counts, even one played after it.
 - The trip's game is one from the last line that has any left for the pair, home or away. Their
   other meetings count as other games.
+- An opponent's name that's given but empty, as in `--trip ""`, is an unknown team, as an empty
+  club's is. Only `--trip` with nothing after it is a wrong command line.
 - If some results make the trip's game the difference between first alone and below the top, the
   ones that are shown do.
 - Total wins alone decide the order, with no tiebreakers or win percentages.

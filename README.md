@@ -2,7 +2,8 @@
 
 `race` tells a fan club whether its team can still finish first, in a league without draws. It shows
 a full set of results that would do it with the fewest wins, or a few lines of arithmetic that prove
-it can't be done.
+it can't be done. It also says how many wins make first place certain, and whether the game that the
+fans would travel to can still matter.
 
 ## Running it
 Build it with `stet release -o out/race`, and run `out/race TEAM [FILE]`. With no file, or `-`, it
@@ -53,16 +54,74 @@ There are two other verdicts:
 - `out/race Otters examples/river.txt` says **first alone**. It shows a scenario with 3 more wins,
   and another in which 2 are enough for a tie.
 
-The fewest wins are what the club needs if the other results go its way. They're no guarantee.
-
 The `[games]` heading is needed, and a file without it is refused. If the season is over, leave it
 with nothing under it. `race` doesn't guess whether a line under `[standings]` was meant as a game:
 there, `Otters v Herons: 3` is a team with 3 wins, just as `Henry V School: 3` is. So a game that's
 written like that in the standings isn't counted, and the verdict can be wrong.
 
-Any verdict exits with 0. A mistake in the league or the team's name exits with 1, a wrong command
-line or an unreadable file with 2, and output that couldn't be written with 3. A closed pipe, as
-after `| head`, ends it quietly with 141.
+### What's certain
+The fewest wins are what the club needs if the other results go its way. They're no guarantee. So
+unless the club is out, a second block gives the smallest number of wins that guarantees each
+finish, whichever of its games the club wins, or says that no number is enough. For the Otters:
+
+    Wins that make it certain, whatever the other results:
+      To finish first alone     4 of 4
+      To finish at least level  4 of 4
+
+Once the club can't finish below the top, the first line says one of these instead:
+
+- `sure to finish first alone.`
+- `sure to finish at least level, and can still finish first alone.`
+- `sure to finish level at the top, but not first alone.`
+
+### The trip
+`out/race TEAM [FILE] --trip OPPONENT` prints another report, about one game between those two, home
+or away. It's taken from the last line that has any left for the pair, and their other meetings
+count as other games. The game **can matter** if, for some results of all the other games, winning
+it and losing it give the club different finishes: first alone, level at the top or below the top.
+
+    $ out/race Otters examples/river.txt --trip Herons
+    Otters: the game against Herons can still matter.
+
+    Wins in the club's other games with which it can matter:
+      Fewest  1 of 3
+      Most    3 of 3
+
+    One way for it to matter:
+      Games                Won by
+      Herons vs Red Kites  Herons (1), Red Kites (1)
+      Red Kites vs Otters  Otters (1)
+      Otters vs Badgers    Otters (1)
+      Voles vs Otters      Voles (1)
+      Badgers vs Voles     Badgers (1)
+
+    If the club wins, it finishes first alone:
+      Place  Team       Wins
+      1      Otters       17
+      2=     Herons       16
+      2=     Red Kites    16
+      4      Badgers      15
+      5      Voles        14
+
+    If the club loses, it finishes below the top:
+      Place  Team       Wins
+      1      Herons       17
+      2=     Red Kites    16
+      2=     Otters       16
+      4      Badgers      15
+      5      Voles        14
+
+So these fans can cancel if the Otters lose all three of their other games. Where the game can be
+the difference between first alone and below the top, the results that are shown make it so.
+
+A game can't matter if the club is out, which gets the same proof as in its ordinary report, or if
+it's sure to finish first alone, which is shown by its wins and the highest best total of any rival.
+
+### Exit codes
+Any verdict exits with 0, and so does either answer about a trip. A mistake in the league or in a
+team's name, or a trip with no game left, exits with 1, a wrong command line or an unreadable file
+with 2, and output that couldn't be written with 3. A closed pipe, as after `| head`, ends it
+quietly with 141.
 
 ## How sure the answer is
 **Proved,** for any league and any verdict that's reached on it:
@@ -72,13 +131,27 @@ after `| head`, ends it quietly with 141.
 - No set of results gives the club a finish with fewer wins than the number that's found.
 - A scenario for finishing level is a real tie, in which the club isn't alone at the top.
 - The report's first line names the club and the best finish that any set of results gives it:
-  alone, level or out.
-- The report's other sections are handed the right facts: the fewest wins for each finish, a
-  scenario that fits its title, and a group that rules the finish out.
+  alone, level or out. It calls the club sure of a finish just when every set of results gives it.
+- The wins that are found to make a finish certain do so in every set of results, and with any
+  smaller number, some set of results misses it. If no number is found, that goes for every number.
+- The report's other sections are handed the right facts: the fewest and the certain wins for each
+  finish, a scenario that fits its title, and a group that rules the finish out.
 - The rows of a group's sum hold each rival's own wins, the games among them, and the total of those.
 - A proof's division is exact, and the wins that it says a rival must reach are the group's average,
   rounded up. That number is said to beat the club's best total only if it's higher, and to match it
   only if it's equal.
+
+**Proved,** for any trip and any answer that's reached on it:
+
+- The game comes from the pair's last line that has any left, and one is found if there is one. The
+  two leagues that follow from it differ only in which of the two teams has that win.
+- The first line names both teams, and says that the game can't matter just when no results of the
+  other games would make it matter.
+- The game can't matter with fewer other wins than the fewest that's found, or more than the most.
+- If the game can be the difference between first alone and below the top, the results that are
+  found make it so.
+- A club that's said to be out has a group that proves it. One that's said to be sure of first place
+  already has more wins than the number that's found, which is the highest best total of any rival.
 
 It's also proved, for any file, that:
 
@@ -87,21 +160,26 @@ It's also proved, for any file, that:
 - Nothing in it can crash the code that reads it as a league, as long as memory lasts.
 
 **Checked on every run.** The flow that finds scenarios and groups isn't proved, and nor is the
-trimming of spare rivals from a group. Each of their answers is checked, and the command stops with
-no verdict if one is wrong. The proofs above rest on these checks. They show that none is skipped,
-and that an answer passes only if:
+trimming of spare rivals from a group, or the changing of results to make a trip's game matter. Each
+of their answers is checked, and the command stops with no verdict if one is wrong. The proofs above
+rest on these checks. They show that none is skipped, and that an answer passes only if:
 
 - A scenario gives each remaining game exactly one winner, gives the club the stated number of wins,
   and has no rival ahead of it, or level with it if it's to finish alone.
 - A group has only rivals in it, and its exact average is too high for the finish that it rules out.
+- Results for a trip give every other game exactly one winner, and give the club different finishes
+  after a win and after a loss. Such results are found and checked for both the fewest other wins
+  and the most, whichever are shown.
 
 **Only tested,** since this is where the proofs stop:
 
-- That the league that's read is the one in the file, and the club is the one that was named.
+- That the league that's read is the one in the file, and the club and the opponent are the ones
+  that were named.
 - That the checks always pass, so that there is a verdict, and that a proof needs every rival that
   it names. This is tried on close races of up to 30 teams, some with billions of wins.
-- The report below its first line: which sections it has, and how their facts are written out. That
-  includes the list of results, the final table, the numbers that are divided and their fraction.
+- Each report below its first line: which sections it has, and how their facts are written out. That
+  includes the list of results, the final tables, the numbers that are divided and their fraction,
+  and for a trip, that its range and its two endings are printed as they were found.
 - Printing the report, the messages for mistakes, and the exit codes.
 
 The tests read every line of a report back and add it up again, with none of the program's code. In

@@ -62,9 +62,11 @@ test "each club in the example gets a whole report" with scenarios {
   })
 }
 
-test "the README's example is all that the command prints" with scenarios {
-  (_, some(rest)) = readme.utf8_lossy().cut_text("$ out/race Voles examples/river.txt\n")
-    else panic("the README has lost its example")
+test "the README's examples are all that the command prints" with scenarios {
+  (club, options) = each(("Voles", ""), ("Otters", " --trip Herons"))
+  command = "$ out/race {club} examples/river.txt{options}\n"
+  (_, some(rest)) =
+    readme.utf8_lossy().cut_text(command) else panic("the README has lost its example")
   var shown = ""
   for line in rest.lines() {
     if not (line.is_empty() or line.starts_with("    ")) { break }
@@ -72,7 +74,7 @@ test "the README's example is all that the command prints" with scenarios {
   }
 
   with_tool(() => {
-    expect run_command("Voles river") == CommandResult { stdout: "{shown.trim_end()}\n" }
+    expect run_command("{club} river{options}") == CommandResult { stdout: "{shown.trim_end()}\n" }
   })
 }
 
