@@ -1,7 +1,10 @@
 # Notes
 
 ## Open questions
-None.
+- Is the wording of `--brief` right where a tie comes into it? Its ticket says only "finish first",
+  and in each of its examples, that's equally true of finishing alone and of finishing level. Rule 3
+  forbids blurring the two. So wherever counting a tie as first would change the line, it names the
+  finish in the report's words, and gives the fewest wins for each. README.md lists those lines.
 
 ## Rules that must always hold
 1. Every scenario gives each remaining game exactly one winner.
@@ -17,6 +20,8 @@ None.
     differ in our finish and in that one result alone.
 11. Whatever is called sure or certain holds in every set of results, and fewer wins wouldn't
     guarantee it.
+12. An answer with `--brief` is exactly one line.
+13. Every number in that line is one that the full report gives.
 
 ## Other rules
 - The fewest wins needed assumes that the other results go the club's way. The wins that make a
@@ -32,6 +37,10 @@ None.
   club's is. Only `--trip` with nothing after it is a wrong command line.
 - If some results make the trip's game the difference between first alone and below the top, the
   ones that are shown do.
+- The brief line leaves out the fewest wins for a finish that the club is already sure of. It's never
+  cut short, however many rivals the proof has.
+- `--brief` can't come between `--trip` and its opponent. There, as with any option, the command
+  line is refused with a message about a value that starts with a dash.
 - Total wins alone decide the order, with no tiebreakers or win percentages.
 - Both sides of every game are in the standings, and every other team there is the club's rival.
 - A team's name can't begin with `#`, so a line such as `#1 Fans: 5` in the standings is refused.
