@@ -82,6 +82,53 @@ pub fn read_back_trip(league: League, club: Size, opponent: Size, report: Str) -
   window
 }
 
+// Retypes the gist of a report by hand, so every number and every rival is copied from its text.
+pub fn retype(club_name: Str, report: Str) -> Text {
+  blocks = report.split_text("\n\n").list()
+  headline = blocks[0].lines()[0]
+  alone = cells(blocks[1].lines()[1])[1]
+  level = cells(blocks[1].lines()[2])[1]
+  match headline.trim_prefix("{club_name}: ") {
+    "sure to finish first alone." => "{club_name}: sure to finish first.\n"
+    "sure to finish level at the top, but not first alone." => "{headline}\n"
+    "sure to finish at least level, and can still finish first alone." =>
+      "{headline} Fewest wins needed to finish alone: {alone}.\n"
+    "can still finish first alone." if alone == level =>
+      "{club_name}: can still finish first. Fewest wins needed: {alone}.\n"
+    "can still finish first alone." =>
+      "{headline} Fewest wins needed: {alone}, or {level} to finish level.\n"
+    "can still finish level at the top, but not first alone." =>
+      "{headline} Fewest wins needed: {level}.\n"
+    else => {
+      best = plural(leading_number(after(blocks[0], "best total is ")), "win")
+      "{club_name}: out of the race, with {best} at best. {retype_proof(blocks[2..])}\n"
+    }
+  }
+}
+
+fn retype_proof(blocks: [Str]) -> Text {
+  if blocks is [reason] {
+    rival = after(reason, "One rival, ").cut_text(", already has").0
+    return "{rival} must finish with at least {leading_number(after(reason, "already has "))}."
+  }
+
+  rows = blocks[0].lines().filter(row => row.starts_with("  Wins so far for "))
+  var names = ""
+  for i, row in rows {
+    if i > 0 {
+      names.add(if i == rows.size - 1 { " and " } else { ", " })
+    }
+
+    names.add(after(cells(row)[0], "Wins so far for "))
+  }
+
+  "{names} must average at least {after(blocks[1].lines()[0], " = ")}"
+}
+
+fn after(text: Str, words: Str) -> Text {
+  text.cut_text(words).1 else panic("expected those words")
+}
+
 type Fan { league: read League, club: Size }
 
 fn Fan.name(self, team: Size) -> Str { @league.teams[team].name }

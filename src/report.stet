@@ -1,5 +1,5 @@
 // Puts a verdict into words. A team's name may be singular or plural, so it's never the subject of
-// a verb.
+// a verb that would show which.
 import unicode
 import ./average { Average }
 import ./certainty { certain_wins, is_certain, is_sure, results_exist }
@@ -82,6 +82,32 @@ spec fn true_answer(league: League, club: TeamId) -> Str {
   } else {
     "out of the race, and can't even finish level at the top"
   }
+}
+
+// The gist of the report, in one line. It says a plain "first" only where it makes no difference
+// whether a tie counts as that.
+pub fn summarize(league: League, club: TeamId, verdict: Verdict) -> Text {
+  require club < league.teams.size
+  proved require verdict.is_right(league, club)
+
+  report = Report { league, club }
+  is_sure_alone = certain_wins(league, club, :alone) == 0
+  is_sure_level = certain_wins(league, club, :at_least_level) == 0
+  answer = short_answer(verdict, is_sure_alone, is_sure_level)
+  gist: Text = match verdict {
+    :out(rivals) => "out of the race, with {counted(league.best_total(club), "win")} at best. "
+      + report.why_out(rivals)
+    :level_at_best(_, _) if is_sure_level => answer
+    :level_at_best(tie, _) => "{answer}. Fewest wins needed: {report.needed(tie.wins)}"
+    :alone(_, _) if is_sure_alone => "sure to finish first"
+    :alone(plan, _) if is_sure_level =>
+      "{answer}. Fewest wins needed to finish alone: {report.needed(plan.wins)}"
+    :alone(plan, some(tie)) => "{answer}. Fewest wins needed: {report.needed(plan.wins)}, "
+      + "or {report.needed(tie.wins)} to finish level"
+    :alone(plan, none) => "can still finish first. Fewest wins needed: {report.needed(plan.wins)}"
+  }
+
+  "{report.name(club)}: {gist}.\n"
 }
 
 pub fn describe_trip(league: League, trip: Trip, stakes: Stakes) -> Text {
@@ -244,6 +270,17 @@ fn Report.proof_against(self, goal: Goal, rivals: Group) -> Text {
   "{title}:\n{indented_table(@sum_rows(rivals, total), [:left, :right])}\n"
     + "  These {members.size} rivals must average at least {division(total, members.size, average)}.\n"
     + "  So one of them reaches {conclusion}"
+}
+
+fn Report.why_out(self, rivals: Group) -> Text {
+  names = rivals.members().map(team => @league.teams[team].name)
+  if names is [leader] {
+    return "{leader} must finish with at least {rivals.wins(@league)}"
+  }
+
+  average = Average.of(rivals.wins(@league) + rivals.shared_games(@league), names.size)
+  last = names.size - 1
+  "{names[..last].join(", ")} and {names[last]} must average at least {average.text()}"
 }
 
 fn Report.sum_rows(self, rivals: Group, total: Int) -> List<List<Text>> {

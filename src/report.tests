@@ -7,6 +7,10 @@ fn report_on(league: League, club: TeamId = 0) -> Text {
   describe(league, club, decide(league, club))
 }
 
+fn summary_of(league: League, club: TeamId = 0) -> Text {
+  summarize(league, club, decide(league, club))
+}
+
 test "a club that's out is shown the sum and the average" {
   expect report_on(league_of([9, 10, 10, 2], [(0, 3, 1), (1, 2, 1)])) == """
     T0: out of the race, and can't even finish level at the top.
@@ -184,6 +188,7 @@ fn expect_true_report(league: League, club: TeamId) {
   report = report_on(league, club)
   expect audit.read_back(league, club, report) == model.fewest_wins(league, club)
   expect audit.read_certain_wins(league, club, report) == model.certain_wins(league, club)
+  expect summary_of(league, club) == audit.retype("T{club}", report)
 }
 
 test "every line of a report is true" (race: SmallRace) {
@@ -221,6 +226,58 @@ test "the first line says what the club is sure of, only if it can't finish belo
     (league_of([9, 8, 8], [(1, 2, 2)]), "can still finish level at the top, but not first alone"),
   )
   expect report_on(league).lines()[0] == "T0: {answer}."
+}
+
+test "a summary says a plain \"first\" only where a tie makes no difference" {
+  (league, gist) = each(
+    (league_of([9, 7], [(0, 1, 1)]), "sure to finish first"),
+    (league_of([0], []), "sure to finish first"),
+    (league_of([7, 7], [(0, 1, 1)]), "can still finish first. Fewest wins needed: 1 of 1"),
+    (
+      league_of([9, 7, 7], [(1, 2, 3)]),
+      "can still finish level at the top, but not first alone. Fewest wins needed: 0 of 0",
+    ),
+    (league_of([9, 7, 0], [(1, 2, 3)]), "can still finish first. Fewest wins needed: 0 of 0"),
+    (
+      league_of([0, 0], [(0, 1, 4)]),
+      "can still finish first alone. Fewest wins needed: 3 of 4, or 2 of 4 to finish level",
+    ),
+    (
+      league_of([8, 10, 3], [(0, 2, 2)]),
+      "can still finish level at the top, but not first alone. Fewest wins needed: 2 of 2",
+    ),
+    (
+      league_of([9, 8], [(0, 1, 1)]),
+      "sure to finish at least level, and can still finish first alone. "
+        + "Fewest wins needed to finish alone: 1 of 1",
+    ),
+    (league_of([9, 9], []), "sure to finish level at the top, but not first alone"),
+  )
+  expect summary_of(league) == "T0: {gist}.\n"
+}
+
+test "a summary lists the proof's rivals in the order of the standings, with their exact average" {
+  (league, gist) = each(
+    (league_of([0, 1], []), "0 wins at best. T1 must finish with at least 1"),
+    (league_of([1, 1200, 0], [(1, 2, 5)]), "1 win at best. T1 must finish with at least 1200"),
+    (league_of([0, 0, 0], [(1, 2, 1)]), "0 wins at best. T1 and T2 must average at least 1/2"),
+    (
+      league_of([10, 8, 10, 9], [(1, 2, 2), (3, 1, 2)]),
+      "10 wins at best. T1, T2 and T3 must average at least 10 1/3",
+    ),
+    (
+      league_of([5, 5, 4, 0, 4, 5], [(1, 2, 1), (2, 4, 1), (4, 5, 1)]),
+      "5 wins at best. T1, T2, T4 and T5 must average at least 5 1/4",
+    ),
+  )
+  expect summary_of(league) == "T0: out of the race, with {gist}.\n"
+}
+
+test "in a full-sized league, the summary is one line that's taken from the report" (seed: u32) {
+  league = tight_league(seed)
+  summary = summary_of(league)
+  expect summary == audit.retype("T0", report_on(league))
+  expect summary.lines().size == 1
 }
 
 fn trip_report_on(league: League, club: TeamId, opponent: TeamId) -> Text? {
