@@ -1,4 +1,4 @@
-// race TEAM [FILE] [--trip OPPONENT]
+// race TEAM [FILE] [--trip OPPONENT] [--brief]
 import cli
 import io
 import system
@@ -29,6 +29,7 @@ data Options {
   team: Text,             // the club to ask about, in quotes if its name has spaces
   file: cli.FileOrDash?,  // the league, which is read from standard input if this is left out
   trip: Text?,            // report on the last game that's listed against this team, home or away
+  brief: Bool,            // print one line in place of the report, to post in a group chat
 }
 
 Options is cli.Cli { team as "TEAM", file as "FILE", trip as "--trip OPPONENT" }
@@ -41,7 +42,7 @@ table Trouble  | exit_code: u8 {
 
 data Failure { trouble: Trouble, message: Text }
 
-fn answer(team: Str, bytes: [u8], trip_to: Str? = none) -> Text {
+fn answer(team: Str, bytes: [u8], trip_to: Str? = none, is_brief: Bool = false) -> Text {
   // Nobody gets a verdict from a file that doesn't say which games are left.
   claim if succeeds { input.has_games_heading(bytes) }
 
@@ -55,18 +56,24 @@ fn answer(team: Str, bytes: [u8], trip_to: Str? = none) -> Text {
   }
 
   club = team_named(league, team)
-  if trip_to is some(name) { return answer_trip(league, club, team_named(league, name)) }
+  if trip_to is some(name) {
+    return answer_trip(league, club, team_named(league, name), is_brief)
+  }
 
-  report.describe(league, club, verdict.decide(league, club))
+  decided = verdict.decide(league, club)
+  if is_brief { return report.summarize(league, club, decided) }
+  report.describe(league, club, decided)
 }
 
-fn answer_trip(league: League, club: TeamId, opponent: TeamId) -> Text {
+fn answer_trip(league: League, club: TeamId, opponent: TeamId, is_brief: Bool) -> Text {
   trip = Trip.of(league, club, opponent) else {
     pair = "{league.teams[club].name} and {league.teams[opponent].name}"
     fail Failure { trouble: :bad_input, message: "no game is left between {pair}" }
   }
 
-  report.describe_trip(league, trip, trip.stakes(league))
+  stakes = trip.stakes(league)
+  if is_brief { return report.summarize_trip(league, trip, stakes) }
+  report.describe_trip(league, trip, stakes)
 }
 
 fn team_named(league: League, name: Str) -> TeamId {
@@ -81,7 +88,7 @@ fn run(options: Options) {
     fail Failure { trouble: :read_failed, message: "{e}" }
   }
 
-  text = answer(options.team, bytes, trip_to: options.trip)
+  text = answer(options.team, bytes, trip_to: options.trip, is_brief: options.brief)
   io.with_stdout(print => print(text)) catch e {
     fail Failure { trouble: :write_failed, message: "the output is incomplete: {e}" }
   }

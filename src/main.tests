@@ -44,12 +44,16 @@ test "from the file to the printed report, the club that's named gets a true ans
 
   printed = answer(teams[race.club()].name.lower_ascii(), file)
   expect audit.read_back(league, race.club(), printed) == model.fewest_wins(league, race.club())
+  expect answer(teams[race.club()].name.lower_ascii(), file, is_brief: true)
+    == audit.retype(teams[race.club()].name, printed)
 
   for opponent, team in teams {
     if model.without_trip(league, race.club(), opponent) is none { continue }
     about_trip = answer(teams[race.club()].name, file, trip_to: team.name.upper_ascii())
     expect audit.read_back_trip(league, race.club(), opponent, about_trip)
       == model.window(league, race.club(), opponent)
+    expect answer(teams[race.club()].name, file, trip_to: team.name, is_brief: true)
+      == "{about_trip.lines()[0]}\n"
   }
 }
 
@@ -405,6 +409,76 @@ test "--trip with no name is a wrong command line" with scenarios {
   })
 }
 
+const four_meetings = "[standings]\nOtters: 10\nHerons: 11\nRed Kites: 4\nVoles: 3\n[games]\n"
+  + "Otters vs Herons: 4\nRed Kites vs Voles\n"
+
+test "--brief gives a club that's in the race its fewest wins, wherever it's put" with scenarios {
+  arguments = each("Otters --brief", "--brief Otters", "Otters --brief -", "Otters - --brief")
+  expect_report(
+    arguments,
+    four_meetings,
+    "Otters: can still finish first. Fewest wins needed: 3 of 4.",
+  )
+}
+
+test "--brief says that a club has first place wrapped up" with scenarios {
+  file = "[standings]\nOtters: 9\nHerons: 11\nRed Kites: 14\n[games]\n"
+    + "Red Kites vs Herons\nHerons vs Otters\nOtters vs Red Kites: 2\n"
+  expect_report("--brief 'red  kites' -", file, "Red Kites: sure to finish first.")
+}
+
+test "--brief gives a club that's out its best total and the rivals that prove it" with scenarios {
+  (arguments, file, gist) = each(
+    ("Voles --brief river", "", "15 wins at best. Herons and Red Kites must average at least 16"),
+    (
+      "Voles --brief",
+      "[standings]\nHerons: 15\nVoles: 13\nRed Kites: 14\nBadgers: 14\nOtters: 6\n[games]\nHerons vs Red Kites\nRed Kites vs Badgers\nBadgers vs Herons\nVoles vs Otters: 2\n",
+      "15 wins at best. Herons, Red Kites and Badgers must average at least 15 1/3",
+    ),
+    (
+      "Voles --brief",
+      "[standings]\nHerons: 9\nVoles: 0\n[games]\nVoles vs Herons\n",
+      "1 win at best. Herons must finish with at least 9",
+    ),
+  )
+  expect_report(arguments, file, "Voles: out of the race, with {gist}.")
+}
+
+test "--brief with --trip prints the first line of the trip's report" with scenarios {
+  (arguments, line) = each(
+    ("Otters --brief --trip herons", "Otters: the game against Herons can still matter."),
+    ("Voles --trip 'red kites' --brief", "Voles: the game against Red Kites can't matter."),
+  )
+  expect_report(arguments, four_meetings, line)
+}
+
+test "a mistake is refused in the same way with --brief" with scenarios {
+  (arguments, file, exit_code) = each(
+    ("Otters --trip Voles", four_meetings, 1),
+    ("Otters --trip Moles", four_meetings, 1),
+    ("Moles", four_meetings, 1),
+    ("Otters", "", 1),
+    ("Otters", "[standings]\nOtters: 1\n", 1),
+    ("Otters", "[standings]\nOtters: plenty\n[games]\n", 1),
+    ("Otters missing", "", 2),
+    ("Otters river extra", "", 2),
+    ("", "", 2),
+  )
+  with_tool(() => {
+    ran = run_command(arguments, input: file)
+    expect ran.exit_code == exit_code and ran.stdout == ""
+    expect run_command("{arguments} --brief", input: file) == ran
+    expect run_command("--brief {arguments}", input: file) == ran
+  })
+}
+
+test "--brief isn't taken for the opponent's name" with scenarios {
+  with_tool(() => {
+    ran = run_command("Otters river --trip --brief")
+    expect ran.exit_code == 2 and ran.stdout == "" and ran.stderr.contains("--trip needs a value")
+  })
+}
+
 // An entry is a team or a game, to suit the heading above it.
 type LineKind = entry | comment | standings_heading | games_heading
 
@@ -472,6 +546,10 @@ test "the help explains the wins that are certain, and the trip" with scenarios 
   with_tool(() => {
     expect run_command("--help").stdout.contains(each("certain", "--trip OPPONENT", "matter"))
   })
+}
+
+test "the help mentions --brief" with scenarios {
+  with_tool(() => { expect run_command("--help").stdout.contains("--brief") })
 }
 
 test "a reader that goes away ends the tool with 141" with scenarios {

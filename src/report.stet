@@ -118,24 +118,30 @@ pub fn describe_trip(league: League, trip: Trip, stakes: Stakes) -> Text {
   )
 
   report = Report { league, club: trip.club }
-  game = "{report.name(trip.club)}: the game against {report.name(trip.opponent)}"
+  headline = summarize_trip(league, trip, stakes)
   sections: List<Text> = match stakes {
     :matters(fewest, most, example) => {
       won = Report { league: trip.won, club: trip.club }
       lost = Report { league: trip.lost, club: trip.club }
       [
-        "{game} can still matter.\n",
+        headline,
         won.wins_that_matter(fewest, most),
         "One way for it to matter:\n{won.results(example, if_none: "No other games are left.")}",
         won.ending("wins", example),
         lost.ending("loses", example),
       ]
     }
-    :out(rivals) => ["{game} can't matter.\n", report.proof_against(:at_least_level, rivals)]
-    :already_first => ["{game} can't matter.\n", report.proof_of_first_place()]
+    :out(rivals) => [headline, report.proof_against(:at_least_level, rivals)]
+    :already_first => [headline, report.proof_of_first_place()]
   }
 
   sections.join("\n")
+}
+
+// The first line of the trip's report.
+pub fn summarize_trip(league: League, trip: Trip, stakes: Stakes) -> Text {
+  answer = if stakes is :matters(_, _, _) { "can still matter" } else { "can't matter" }
+  "{league.teams[trip.club].name}: the game against {league.teams[trip.opponent].name} {answer}.\n"
 }
 
 type Report { league: read League, club: TeamId }

@@ -41,6 +41,11 @@ awk 'BEGIN {
 "$PROGRAM" Club chain > out
 expect_text '20001 / 20000 = 1 1/20000'
 
+"$PROGRAM" Club chain --brief > out
+expect_text 'Club: out of the race, with 1 win at best. T1, T2, T3, '
+expect_text ', T19999 and T20000 must average at least 1 1/20000.'
+[ "$(wc -l < out)" -eq 1 ] || { echo 'expected one line'; exit 1; }
+
 # Two rivals at the end of a chain are a proof by themselves. The 20,000 ahead of them are spare,
 # but after the first, each can be dropped only once its neighbor has been.
 awk 'BEGIN {
@@ -57,6 +62,9 @@ printf '[standings]\nA: 4294967295\nB: 4294967295\n[games]\nA vs B: 4294967295\n
 "$PROGRAM" A widest > out
 expect_text 'best total is 8589934590'
 expect_text 'To finish first alone     2147483648 of 4294967295'
+
+"$PROGRAM" A widest --brief > out
+expect_text 'A: can still finish first. Fewest wins needed: 2147483648 of 4294967295.'
 
 "$PROGRAM" A widest --trip B > out
 expect_text 'Most    2147483647 of 4294967294'

@@ -37,6 +37,12 @@ expect_text out 'Red Kites vs Herons  Red Kites (1)'
 expect_exit 0 "$PROGRAM" --trip Herons 'Red Kites' league
 expect_text out 'Red Kites: the game against Herons can still matter.'
 
+expect_exit 0 "$PROGRAM" --brief Otters league
+expect_text out 'Red Kites and Herons must average at least 10 1/2.'
+
+expect_exit 0 "$PROGRAM" 'Red Kites' --brief league --trip Herons
+expect_text out 'Red Kites: the game against Herons can still matter.'
+
 expect_exit 1 "$PROGRAM" Otters --trip Herons league
 expect_text err 'race: no game is left between Otters and Herons'
 
