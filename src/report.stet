@@ -90,10 +90,27 @@ pub fn summarize(league: League, club: TeamId, verdict: Verdict) -> Text {
   require club < league.teams.size
   proved require verdict.is_right(league, club)
 
+  spec name = league.teams[club].name
+  claim every level: Size, alone: Size? {
+    if is_fewest(level, league, club, :at_least_level) and is_fewest(alone, league, club, :alone) {
+      result == "{name}: {true_gist(league, club, level, alone)}.\n"
+    }
+  }
+
+  spec best = league.wins_of(club) + league.games_to_play(club)
+  claim if not is_possible(league, club, :at_least_level) {
+    result.starts_with(
+      "{name}: out of the race, with {best} {if best == 1 { "win" } else { "wins" }} at best. "
+    )
+  }
+
   report = Report { league, club }
   is_sure_alone = certain_wins(league, club, :alone) == 0
   is_sure_level = certain_wins(league, club, :at_least_level) == 0
   answer = short_answer(verdict, is_sure_alone, is_sure_level)
+  proof results_exist(league)
+  prove answer == true_answer(league, club)
+
   gist: Text = match verdict {
     :out(rivals) => "out of the race, with {counted(league.best_total(club), "win")} at best. "
       + report.why_out(rivals)
@@ -108,6 +125,22 @@ pub fn summarize(league: League, club: TeamId, verdict: Verdict) -> Text {
   }
 
   "{report.name(club)}: {gist}.\n"
+}
+
+// What a club that's still in the race has to be told, given the fewest wins for each finish.
+spec fn true_gist(league: League, club: TeamId, level: Int, alone: Size?) -> Str {
+  answer = true_answer(league, club)
+  games = league.games_to_play(club)
+  is_sure_level = is_sure(league, club, :at_least_level)
+  match alone {
+    none if is_sure_level => answer
+    none => "{answer}. Fewest wins needed: {level} of {games}"
+    some(_) if is_sure(league, club, :alone) => "sure to finish first"
+    some(wins) if is_sure_level => "{answer}. Fewest wins needed to finish alone: {wins} of {games}"
+    some(wins) if wins == level => "can still finish first. Fewest wins needed: {wins} of {games}"
+    some(wins) =>
+      "{answer}. Fewest wins needed: {wins} of {games}, or {level} of {games} to finish level"
+  }
 }
 
 pub fn describe_trip(league: League, trip: Trip, stakes: Stakes) -> Text {
@@ -140,6 +173,11 @@ pub fn describe_trip(league: League, trip: Trip, stakes: Stakes) -> Text {
 
 // The first line of the trip's report.
 pub fn summarize_trip(league: League, trip: Trip, stakes: Stakes) -> Text {
+  proved require trip.is_in(league), stakes.is_right(league, trip)
+  claim result
+    == "{league.teams[trip.club].name}: the game against {league.teams[trip.opponent].name} "
+      + if trip.can_matter() { "can still matter.\n" } else { "can't matter.\n" }
+
   answer = if stakes is :matters(_, _, _) { "can still matter" } else { "can't matter" }
   "{league.teams[trip.club].name}: the game against {league.teams[trip.opponent].name} {answer}.\n"
 }
@@ -279,6 +317,9 @@ fn Report.proof_against(self, goal: Goal, rivals: Group) -> Text {
 }
 
 fn Report.why_out(self, rivals: Group) -> Text {
+  require @club < @league.teams.size
+  proved require proves_impossible(rivals, @league, @club, :at_least_level)
+
   names = rivals.members().map(team => @league.teams[team].name)
   if names is [leader] {
     return "{leader} must finish with at least {rivals.wins(@league)}"
