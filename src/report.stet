@@ -320,6 +320,14 @@ fn Report.why_out(self, rivals: Group) -> Text {
   require @club < @league.teams.size
   proved require proves_impossible(rivals, @league, @club, :at_least_level)
 
+  spec members = rivals.members_below(@league.teams.size)
+  spec total = members.sum(team => @league.wins_of(team)) + rivals.games_among(@league)
+  claim if members is [leader] {
+    result == "{@league.teams[leader].name} must finish with at least {@league.wins_of(leader)}"
+  } else {
+    result.ends_with(" must average at least {Average.of(total, members.size).text()}")
+  }
+
   names = rivals.members().map(team => @league.teams[team].name)
   if names is [leader] {
     return "{leader} must finish with at least {rivals.wins(@league)}"
