@@ -117,6 +117,30 @@ the difference between first alone and below the top, the results that are shown
 A game can't matter if the club is out, which gets the same proof as in its ordinary report, or if
 it's sure to finish first alone, which is shown by its wins and the highest best total of any rival.
 
+### One line for the group chat
+`--brief`, anywhere on the command line, prints one line in place of the report. Every number in it
+is one that the report gives, and a club that's out gets the rivals from the report's proof:
+
+    $ out/race Voles examples/river.txt --brief
+    Voles: out of the race, with 15 wins at best. Herons and Red Kites must average at least 16.
+
+For a single rival, that's its wins so far, as in `Herons must finish with at least 9.` A club that
+isn't out gets one of these, where `3 of 4` means 3 wins in the 4 games that it has left:
+
+- `sure to finish first.`
+- `can still finish first. Fewest wins needed: 3 of 4.`
+
+In both, "first" means first alone, and a tie would take no fewer wins. Wherever a tie does make a
+difference, the line says which finish it means:
+
+- `can still finish first alone. Fewest wins needed: 3 of 4, or 2 of 4 to finish level.`
+- `can still finish level at the top, but not first alone. Fewest wins needed: 2 of 2.`
+- `sure to finish at least level, and can still finish first alone. Fewest wins needed to finish
+  alone: 1 of 1.`
+- `sure to finish level at the top, but not first alone.`
+
+With `--trip` as well, it prints just the first line of the trip's report.
+
 ### Exit codes
 Any verdict exits with 0, and so does either answer about a trip. A mistake in the league or in a
 team's name, or a trip with no game left, exits with 1, a wrong command line or an unreadable file
@@ -140,13 +164,16 @@ quietly with 141.
 - A proof's division is exact, and the wins that it says a rival must reach are the group's average,
   rounded up. That number is said to beat the club's best total only if it's higher, and to match it
   only if it's equal.
+- The brief line of a club that isn't out is the one above that's true of it, with the exact fewest
+  wins and its games left. A club that's out is told so, with its best total. The sentence after
+  that is handed a group that proves it, and ends with that group's average, or its one rival's wins.
 
 **Proved,** for any trip and any answer that's reached on it:
 
 - The game comes from the pair's last line that has any left, and one is found if there is one. The
   two leagues that follow from it differ only in which of the two teams has that win.
-- The first line names both teams, and says that the game can't matter just when no results of the
-  other games would make it matter.
+- The first line, which is all that `--brief` prints, names both teams, and says that the game can't
+  matter just when no results of the other games would make it matter.
 - The game can't matter with fewer other wins than the fewest that's found, or more than the most.
 - If the game can be the difference between first alone and below the top, the results that are
   found make it so.
@@ -180,6 +207,8 @@ rest on these checks. They show that none is skipped, and that an answer passes 
 - Each report below its first line: which sections it has, and how their facts are written out. That
   includes the list of results, the final tables, the numbers that are divided and their fraction,
   and for a trip, that its range and its two endings are printed as they were found.
+- That `--brief` prints exactly one line. For a club that's out, that the rivals in it and their
+  average are written as in the report, and in the same order.
 - Printing the report, the messages for mistakes, and the exit codes.
 
 The tests read every line of a report back and add it up again, with none of the program's code. In

@@ -67,7 +67,7 @@ test "each club in the example gets a whole report" with scenarios {
 }
 
 test "the README's examples are all that the command prints" with scenarios {
-  (club, options) = each(("Voles", ""), ("Otters", " --trip Herons"))
+  (club, options) = each(("Voles", ""), ("Otters", " --trip Herons"), ("Voles", " --brief"))
   command = "$ out/race {club} examples/river.txt{options}\n"
   (_, some(rest)) =
     readme.utf8_lossy().cut_text(command) else panic("the README has lost its example")
