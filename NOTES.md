@@ -37,8 +37,8 @@
   club's is. Only `--trip` with nothing after it is a wrong command line.
 - If some results make the trip's game the difference between first alone and below the top, the
   ones that are shown do.
-- The brief line leaves out the fewest wins for a finish that the club is already sure of. It's never
-  cut short, however many rivals the proof has.
+- The brief line leaves out the fewest wins for a finish that the club is already sure of. It's
+  never cut short, however many rivals the proof has.
 - `--brief` can't come between `--trip` and its opponent. There, as with any option, the command
   line is refused with a message about a value that starts with a dash.
 - Total wins alone decide the order, with no tiebreakers or win percentages.

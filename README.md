@@ -166,14 +166,15 @@ quietly with 141.
   only if it's equal.
 - The brief line of a club that isn't out is the one above that's true of it, with the exact fewest
   wins and its games left. A club that's out is told so, with its best total. The sentence after
-  that is handed a group that proves it, and ends with that group's average, or its one rival's wins.
+  that is handed a group that proves it, and ends with that group's average, or its one rival's
+  wins.
 
 **Proved,** for any trip and any answer that's reached on it:
 
 - The game comes from the pair's last line that has any left, and one is found if there is one. The
   two leagues that follow from it differ only in which of the two teams has that win.
-- The first line, which is all that `--brief` prints, names both teams, and says that the game can't
-  matter just when no results of the other games would make it matter.
+- The first line, which is all that `--brief` prints, names both teams, and says that the game
+  can't matter just when no results of the other games would make it matter.
 - The game can't matter with fewer other wins than the fewest that's found, or more than the most.
 - If the game can be the difference between first alone and below the top, the results that are
   found make it so.
