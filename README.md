@@ -148,49 +148,46 @@ with 2, and output that couldn't be written with 3. A closed pipe, as after `| h
 quietly with 141.
 
 ## How sure the answer is
-**Proved,** for any league and any verdict that's reached on it:
+The proofs are about the answers that are worked out for a league. Reading that league from your
+file, and writing out most of the report, are only tested.
 
-- If a group's average is too high for a finish, then no set of results gives the club that finish.
-  So a club is never ruled out, or ruled out of finishing alone, while there's still a way.
-- No set of results gives the club a finish with fewer wins than the number that's found.
-- A scenario for finishing level is a real tie, in which the club isn't alone at the top.
+**Proved,** for any league that gets a verdict:
+
 - The report's first line names the club and the best finish that any set of results gives it:
   alone, level or out. It calls the club sure of a finish just when every set of results gives it.
-- The wins that are found to make a finish certain do so in every set of results, and with any
-  smaller number, some set of results misses it. If no number is found, that goes for every number.
-- The report's other sections are handed the right facts: the fewest and the certain wins for each
-  finish, a scenario that fits its title, and a group that rules the finish out.
-- The rows of a group's sum hold each rival's own wins, the games among them, and the total of those.
-- A proof's division is exact, and the wins that it says a rival must reach are the group's average,
-  rounded up. That number is said to beat the club's best total only if it's higher, and to match it
-  only if it's equal.
-- The brief line of a club that isn't out is the one above that's true of it, with the exact fewest
-  wins and its games left. A club that's out is told so, with its best total. The sentence after
-  that is handed a group that proves it, and ends with that group's average, or its one rival's
-  wins.
+- The fewest wins needed is exact: that many can be enough, and fewer never are.
+- The wins that make a finish certain do so whatever the other results, and fewer wouldn't.
+- For either of those, "no number is enough" is the answer only when it's true.
+- A scenario gives the club the finish in its title. One for finishing level is a real tie.
+- A finish is ruled out only with a group of rivals whose average is too high, and then no set of
+  results gives the club that finish.
+- That group's sum has each rival's own wins, the games left among them, and the total of those.
+- The wins that one of those rivals must reach are their average, rounded up. That number is said to
+  beat the club's best total only if it's higher, and to match it only if it's equal.
+- For a club that's still in the race, the whole brief line is true, with the exact fewest wins and
+  its games left. For a club that's out, the first sentence is true, with its best total.
 
-**Proved,** for any trip and any answer that's reached on it:
+**Proved,** for any trip that gets an answer:
 
-- The game comes from the pair's last line that has any left, and one is found if there is one. The
-  two leagues that follow from it differ only in which of the two teams has that win.
-- The first line, which is all that `--brief` prints, names both teams, and says that the game
-  can't matter just when no results of the other games would make it matter.
+- The game comes from the pair's last line that has any left, and one is found if there is one.
+- The first line names both teams, and says that the game can't matter just when no results of the
+  other games would make it matter.
+- The two endings differ only in who wins that game.
 - The game can't matter with fewer other wins than the fewest that's found, or more than the most.
 - If the game can be the difference between first alone and below the top, the results that are
   found make it so.
-- A club that's said to be out has a group that proves it. One that's said to be sure of first place
-  already has more wins than the number that's found, which is the highest best total of any rival.
+- A club that's said to be out has a group of rivals that proves it. One that's said to be sure of
+  first place already has more wins than any rival can reach.
 
-It's also proved, for any file, that:
+**Proved,** for any file:
 
-- It gets no verdict unless one of its lines is the `[games]` heading, and if one is, the code that
-  reads it never finds the heading missing. Which lines count as that heading is only tested.
+- It gets no verdict without the `[games]` heading, and if it has one, that's never found missing.
 - Nothing in it can crash the code that reads it as a league, as long as memory lasts.
 
-**Checked on every run.** The flow that finds scenarios and groups isn't proved, and nor is the
-trimming of spare rivals from a group, or the changing of results to make a trip's game matter. Each
-of their answers is checked, and the command stops with no verdict if one is wrong. The proofs above
-rest on these checks. They show that none is skipped, and that an answer passes only if:
+**Checked on every run.** The search for scenarios, groups of rivals and a trip's results isn't
+proved. Instead, whatever it finds is checked, and the command stops with no verdict if that's
+wrong. The proofs about leagues and trips rest on these checks. It's proved that none is skipped,
+and that an answer passes only if:
 
 - A scenario gives each remaining game exactly one winner, gives the club the stated number of wins,
   and has no rival ahead of it, or level with it if it's to finish alone.
@@ -201,15 +198,15 @@ rest on these checks. They show that none is skipped, and that an answer passes 
 
 **Only tested,** since this is where the proofs stop:
 
-- That the league that's read is the one in the file, and the club and the opponent are the ones
-  that were named.
+- That the league that's read is the one in the file, including which lines count as headings. That
+  the club, the opponent and the kind of report are the ones that you asked for.
 - That the checks always pass, so that there is a verdict, and that a proof needs every rival that
   it names. This is tried on close races of up to 30 teams, some with billions of wins.
-- Each report below its first line: which sections it has, and how their facts are written out. That
-  includes the list of results, the final tables, the numbers that are divided and their fraction,
-  and for a trip, that its range and its two endings are printed as they were found.
-- That `--brief` prints exactly one line. For a club that's out, that the rivals in it and their
-  average are written as in the report, and in the same order.
+- Each report below its first line: which sections it has, and that their numbers, results and
+  tables are printed as they were worked out.
+- That an average is printed as the right number, such as `15 1/3`, in a report or a brief line.
+- That `--brief` prints exactly one line. For a club that's out, that its second sentence is there,
+  and names the rivals from the report's proof, in the same order.
 - Printing the report, the messages for mistakes, and the exit codes.
 
 The tests read every line of a report back and add it up again, with none of the program's code. In
