@@ -38,3 +38,45 @@ the files below, `/` stands for a new line, and the club is the Otters.
 5. **A team whose name begins with `#` and a space is skipped as a comment.** With
    `[standings] / Otters: 12 / # 1 Fans: 14 / [games]`, they're "sure to finish first". This needs
    the team to have no games left, and `#1 Fans: 14` is refused.
+
+## 2027-01-08, of 349ef13: no bug found
+This one looked where the review above didn't.
+
+### What was tried
+- 6,000 simulated seasons of 8 to 24 teams, some in divisions, which are too large to try every set
+  of results. A separate solver checked 18,000 reports and 29,000 trips: the fewest and the certain
+  wins, the scenarios and tables, and each group's average and its need for every rival. Each trip
+  that could matter did so with every number of wins from its fewest to its most.
+- Schedules that are hard for a flow: ladders, bands, grids, random pairings of 50,000 teams, and a
+  shuffled chain of 10,000 with no slack. The slowest took about 5 s.
+- A league typed at a terminal, a pipe, a named pipe and a pager that each stall for a minute or
+  two, non-blocking streams, suspending and resuming, and interrupting it halfway through its input.
+- Odd file names, `--`, `--trip=NAME`, repeated options, and a name with its quotes forgotten.
+- Numbered fixtures, comments at the end of a line, two leagues in one file, names with "and" or a
+  comma, Hebrew, direction marks, full-width punctuation, UTF-16, Latin-1 and NUL bytes.
+
+### For the owner to decide
+These go on from the five above, and are written in the same way. Below, START stands for
+`[standings] / Otters: 12 / Herons: 13 / [games]`. The first three give no warning.
+
+6. **A game with a number or a ranking in front is skipped as a comment.** With
+   `START / #41 Otters vs Herons / #42 Herons vs Otters`, or `START / #2 Otters vs #1 Herons: 2`,
+   they're "out of the race, with 12 wins at best", though 2 wins would put them first alone. That
+   follows NOTES.md, but the standings refuse `#1 Fans: 5` for the same danger. Should a game need a
+   space after its `#` to be a comment? Gap 5 is also wider than it says: `# 1 Fans` can have games
+   left, as long as it's named first in each, as in `# 1 Fans vs Otters`.
+7. **Two leagues in one file become one.** With
+   `START / Otters vs Herons: 2 / [standings] / Moles: 15 / [games]`, they're out because of the
+   Moles, though they can win their own league. Should a second `[standings]` be refused?
+8. **A kickoff time without a colon is read as a count.** With `START / Otters vs Herons: 1930`,
+   they "can still finish first. Fewest wins needed: 966 of 1930", though a tie is their best. The
+   numbers give it away, except in a trip's brief line, which has none.
+9. **An invisible direction mark stops a name from matching.** NOTES.md says that names match
+   whatever their invisible characters. But with U+200E or U+200F after `Otters`, as can come with
+   text that's copied from a chat, the file is refused: "the line has a control character in it". On
+   the command line, the name "isn't one of the teams". No wrong verdict comes of it, and the code
+   does it on purpose. Should those marks be ignored, or should NOTES.md name the exception?
+10. **The brief line blurs names that have "and" or a comma.** With `Otters: 10`,
+    `Brighton and Hove: 10`, `Dagenham and Redbridge: 10` and one game between the last two, it says
+    "Brighton and Hove and Dagenham and Redbridge must average at least 10 1/2". That's the ticket's
+    wording, and the full report is clear.
