@@ -124,6 +124,21 @@ test "each kind of bad line has its own message" with scenarios {
   })
 }
 
+const two_teams = "[standings]\nOtters: 12\nHerons: 13\n[games]\n"
+const needs_space = "a team or a game can't begin with #, and a comment here needs a space after it"
+
+test "a game or a team with a number in front isn't skipped as a comment" with scenarios {
+  (arguments, file, number) = each(
+    ("Otters", two_teams + "#41 Otters vs Herons\n#42 Herons vs Otters\n", 5),
+    ("Otters", two_teams + "#2 Otters vs #1 Herons: 2\n", 5),
+    ("Otters --brief", "[standings]\n#1 Herons 14\nOtters: 12\n[games]\n", 2),
+    ("Otters", "[standings]\n#East\nOtters: 12\n[games]\n", 2),
+  )
+  with_tool(() => {
+    expect run_command(arguments, input: file) == refusal(1, "line {number}: {needs_space}")
+  })
+}
+
 test "a file that isn't a league is refused at its first line" with scenarios {
   with_tool(() => {
     expect run_command("A", input: [0xff, 0xfe]) == refusal(1, "line 1: the line isn't UTF-8")
