@@ -57,12 +57,38 @@ pub fn Omission.message(self) -> Text {
 
 // Only this heading tells a finished season from one whose games were left out or misplaced.
 pub spec fn has_games_heading(bytes: [u8]) -> Bool {
-  lines = (bytes.strip_prefix(byte_order_mark) else bytes).split('\n').remaining()
-  lines.any(line => is_games_heading(line))
+  lines_of(bytes).any(line => is_games_heading(line))
+}
+
+spec fn lines_of(bytes: [u8]) -> [[u8]] {
+  (bytes.strip_prefix(byte_order_mark) else bytes).split('\n').remaining()
 }
 
 spec fn is_games_heading(line: [u8]) -> Bool {
   line.utf8() is some(text) and heading(tidy_line(text)) == :games
+}
+
+// How many of the lines have to give a team or a series: all those below the first heading that
+// aren't blank, a comment or another heading.
+spec fn entry_count(lines: [[u8]], is_below_heading: Bool) -> Int {
+  line = lines.first() else return 0
+  (if is_below_heading and is_entry(line) { 1 } else { 0 })
+    + entry_count(lines[1..], is_below_heading or is_heading(line))
+}
+
+spec fn is_heading(line: [u8]) -> Bool {
+  line.utf8() is some(text) and heading(tidy_line(text)) is not none
+}
+
+spec fn is_entry(line: [u8]) -> Bool {
+  not is_heading(line) and not (line.utf8() is some(text) and is_blank_or_comment(tidy_line(text)))
+}
+
+// A comment is a run of # that ends the line, or is followed by a space.
+spec fn is_blank_or_comment(line: Str) -> Bool {
+  line.is_empty() or any end in 1..=line.size {
+    (every i in 0..end { line[i] == '#' }) and (end == line.size or line[end] == ' ')
+  }
 }
 
 pub fn parse(bytes: [u8]) -> League {
@@ -70,10 +96,19 @@ pub fn parse(bytes: [u8]) -> League {
   claim if succeeds { has_games_heading(bytes) }
   claim if fails Omission.no_games_heading { not has_games_heading(bytes) }
 
+  // No team or game is ever skipped, since either could change the verdict.
+  claim if succeeds {
+    result.teams.size + result.schedule.size == entry_count(lines_of(bytes), false)
+  }
+
   var reader = Reader {}, number = 0
   for line in (bytes.strip_prefix(byte_order_mark) else bytes).split('\n') {
     invariant has_games_heading(bytes)
       == (reader.saw_games_heading or _rest.remaining().any(later => is_games_heading(later)))
+    invariant entry_count(lines_of(bytes), false)
+      == reader.teams.size
+        + reader.schedule.size
+        + entry_count(_rest.remaining(), reader.section is not none)
 
     number += 1
     reader.read_line(line) catch problem { fail BadLine { number, problem } }
@@ -110,6 +145,17 @@ type Reader {
 fn Reader.read_line(edit self, bytes: [u8]) {
   claim if succeeds {
     @saw_games_heading == (old @saw_games_heading or is_games_heading(bytes))
+  }
+
+  claim if succeeds {
+    (@section is not none) == (old @section is not none or is_heading(bytes))
+  }
+
+  claim if succeeds {
+    @teams.size + @schedule.size
+      == old @teams.size
+        + old @schedule.size
+        + if old @section is not none and is_entry(bytes) { 1 } else { 0 }
   }
 
   text = bytes.utf8() else fail Problem.not_utf8

@@ -151,6 +151,28 @@ test "a rival is in the race or its line is refused, however its name begins" {
   }
 }
 
+// The first and the last have a space where a comment needs one, and the others don't.
+const after_hashes: List<Text> = [" 41 ", "", "41 ", "-", "\u{200b} ", ": ", "\t"]
+
+test "below any heading, a line is skipped just when a space or its end follows its run of #" {
+  start = "[standings]\nT0: 1\nT1: 2\n{each("", "[games]\n")}"
+  for indent in ["", " ", "\u{feff}"] {
+    for hashes in ["#", "##", "###"] {
+      expect parse("{start}{indent}{hashes}\r\n[games]") == league_of([1, 2], [])
+      for gap in after_hashes {
+        for rest in ["T2: 5", "T2 5", "T0 vs T1", "T0 vs T1: 2", "[games]", "East"] {
+          text = "{start}{indent}{hashes}{gap}{rest}\n[games]"
+          if gap == " 41 " or gap == "\t" {
+            expect parse(text) == league_of([1, 2], [])
+          } else {
+            expect_problem(text, start.count("\n") + 1, :team_or_comment)
+          }
+        }
+      }
+    }
+  }
+}
+
 test "mistakes in the games" {
   start = "[standings]\nA: 1\nB: 2\n[games]\n"
   expect_problem(start + each("A v B: 2", "A vs", "A vs B vs A", "C: 1"), 5, :expected_game)
