@@ -22,6 +22,8 @@
     guarantee it.
 12. An answer with `--brief` is exactly one line.
 13. Every number in that line is one that the full report gives.
+14. Below the first heading, a line is skipped only if it's blank or a comment, whose `#`, or run of
+    them, is followed by a space or ends the line.
 
 ## Other rules
 - The fewest wins needed assumes that the other results go the club's way. The wins that make a
@@ -43,7 +45,6 @@
   line is refused with a message about a value that starts with a dash.
 - Total wins alone decide the order, with no tiebreakers or win percentages.
 - Both sides of every game are in the standings, and every other team there is the club's rival.
-- A team's name can't begin with `#`, so a line such as `#1 Fans: 5` in the standings is refused.
 - A proof is short enough if it needs every rival that it names. It needn't be the smallest.
 - The `[games]` heading counts wherever it stands in the file, in any case, and with spaces inside
   its brackets or around them. In a comment or a team's name, it doesn't count.
@@ -57,7 +58,7 @@
   match only themselves. A name can't have a colon, a control character or the word "vs" in it.
 - A team has to be in the standings, once, before a game names it.
 - A pair that's listed twice plays twice, even with the names swapped. Results keep the file's order.
-- Blank lines, and lines that begin with `#`, are skipped. In the standings, a comment that has a
-  colon needs a space after its `#`. A line that can't be read stops the command with its number.
+- A tab or a no-break space counts as the space after a comment's `#`, but an invisible character
+  can't come between the two. A line that can't be read stops the command with its number.
 - The file is UTF-8, and its lines end with LF or CR LF. A line with another line ending inside it,
   such as a lone CR or a vertical tab, is refused, since it could hide a team or invent one.

@@ -59,6 +59,12 @@ with nothing under it. `race` doesn't guess whether a line under `[standings]` w
 there, `Otters v Herons: 3` is a team with 3 wins, just as `Henry V School: 3` is. So a game that's
 written like that in the standings isn't counted, and the verdict can be wrong.
 
+Blank lines and comments are skipped. Above the first heading, any line that begins with `#` is a
+comment. Below it, the `#`, or a run of them, has to be followed by a space or end the line. Any
+other line that begins with `#` is refused there, such as `#41 Otters vs Herons` or even `#East`.
+The limit is that `# 41 Otters vs Herons` and `# 1 Fans: 14` are still comments. That game or team
+isn't counted, and the verdict can be wrong.
+
 ### What's certain
 The fewest wins are what the club needs if the other results go its way. They're no guarantee. So
 unless the club is out, a second block gives the smallest number of wins that guarantees each
@@ -182,6 +188,8 @@ file, and writing out most of the report, are only tested.
 **Proved,** for any file:
 
 - It gets no verdict without the `[games]` heading, and if it has one, that's never found missing.
+- If it's read as a league, that has one team or pairing for each line below the first heading that
+  isn't blank, a comment or another heading. So none of those is skipped.
 - Nothing in it can crash the code that reads it as a league, as long as memory lasts.
 
 **Checked on every run.** The search for scenarios, groups of rivals and a trip's results isn't

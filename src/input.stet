@@ -17,7 +17,7 @@ pub type Problem =
   | expected_heading
   | expected_team
   | expected_game
-  | team_or_comment
+  | entry_or_comment
   | game_in_standings
   | bad_count(Text)
   | repeated_team(Text)
@@ -32,8 +32,8 @@ pub fn Problem.message(self) -> Text {
     :expected_heading => "expected the heading [standings] or [games]"
     :expected_team => `expected a team and its wins, as in "Otters: 12"`
     :expected_game => `expected a game, as in "Otters vs Herons" or "Otters vs Herons: 3"`
-    :team_or_comment =>
-      "a team's name can't begin with #, and a comment here needs a space after it"
+    :entry_or_comment =>
+      "a team or a game can't begin with #, and a comment here needs a space after it"
     :game_in_standings => "games go under the heading [games]"
     :bad_count(text) =>
       "\"{text}\" isn't a whole number from 0 to {Int(u32.max_value()).with_commas()}"
@@ -162,7 +162,7 @@ fn Reader.read_line(edit self, bytes: [u8]) {
   if looks_like_several_lines(text) { fail Problem.control_character }
 
   line = tidy_line(text)
-  if @section == :standings and could_be_team_or_comment(line) { fail Problem.team_or_comment }
+  if @section is not none and could_be_entry_or_comment(line) { fail Problem.entry_or_comment }
   if line.is_empty() or line.starts_with("#") { return }
   if line.chars.any(char => char.is_unsafe_to_print()) { fail Problem.control_character }
 
@@ -214,10 +214,10 @@ fn looks_like_several_lines(text: Str) -> Bool {
     .any(char => char is '\u{b}' | '\u{c}' | '\r' | '\u{85}' | '\u{2028}' | '\u{2029}')
 }
 
-// Skipping a line such as "#1 Fans: 5" could leave a rival out of the race.
-fn could_be_team_or_comment(line: Str) -> Bool {
+// Skipping a line such as "#1 Fans: 5" or "#41 Otters vs Herons" could change the verdict.
+fn could_be_entry_or_comment(line: Str) -> Bool {
   (first_word, _) = line.cut(' ')
-  line.starts_with("#") and line.has(':') and first_word.chars.any(char => char != '#')
+  line.starts_with("#") and first_word.bytes.any(byte => byte != '#')
 }
 
 fn heading(line: Str) -> Section? {

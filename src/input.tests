@@ -129,11 +129,11 @@ test "no invisible character makes a mistake pass for a team" {
 }
 
 test "a rival whose name begins with # isn't taken for a comment" {
-  expect_problem("[standings]\nOtters: 1\n#1 Fans: 5", 3, :team_or_comment)
+  expect_problem("[standings]\nOtters: 1\n#1 Fans: 5", 3, :entry_or_comment)
 }
 
-test "a comment needs a space after its # only where it could be a team" {
-  text = "#Week: 9\n[standings]\n#East\n## Week: 9\n# T2: 5\nT0: 1\nT1: 2\n[games]\n#T0 vs T1: 2"
+test "a comment needs a space after its # only below the first heading" {
+  text = "#Week: 9\n[standings]\n# East\n## Week: 9\n# T2: 5\nT0: 1\nT1: 2\n[games]\n# T0 vs T1: 2"
   expect parse(text) == league_of([1, 2], [])
 }
 
@@ -165,7 +165,7 @@ test "below any heading, a line is skipped just when a space or its end follows 
           if gap == " 41 " or gap == "\t" {
             expect parse(text) == league_of([1, 2], [])
           } else {
-            expect_problem(text, start.count("\n") + 1, :team_or_comment)
+            expect_problem(text, start.count("\n") + 1, :entry_or_comment)
           }
         }
       }

@@ -105,13 +105,16 @@ test "a mistake is named, and no verdict is given" with scenarios {
   })
 }
 
+const needs_space = "a team or a game can't begin with #, and a comment here needs a space after it"
+
 test "each kind of bad line has its own message" with scenarios {
   (line, message) = each(
     ("C", `expected a team and its wins, as in "Otters: 12"`),
     ("C\u{7}: 1", "the line has a control character in it"),
     ("C: D: 1", `"D: 1" isn't a whole number from 0 to 4,294,967,295`),
     ("a: 1", `"a" is already in the standings`),
-    ("#1 Fans: 5", "a team's name can't begin with #, and a comment here needs a space after it"),
+    ("#1 Fans: 5", needs_space),
+    ("[games]\n#A vs B", needs_space),
     ("A vs B", "games go under the heading [games]"),
     ("[games]\nA", `expected a game, as in "Otters vs Herons" or "Otters vs Herons: 3"`),
     ("[games]\nvs A", `expected a game, as in "Otters vs Herons" or "Otters vs Herons: 3"`),
@@ -125,7 +128,6 @@ test "each kind of bad line has its own message" with scenarios {
 }
 
 const two_teams = "[standings]\nOtters: 12\nHerons: 13\n[games]\n"
-const needs_space = "a team or a game can't begin with #, and a comment here needs a space after it"
 
 test "a game or a team with a number in front isn't skipped as a comment" with scenarios {
   (arguments, file, number) = each(
@@ -506,7 +508,10 @@ const games_headings: List<Text> = [
 ]
 
 // These comments and names look like the heading, or like a game.
-const misleading_comments: List<Text> = ["# [games]", "#[games]", " ## [Games]", "# A vs B: 3", "#"]
+const misleading_comments: List<Text> = [
+  "# [games]", "#\t[games]", " ## [Games]", "# A vs B: 3", "#",
+]
+
 const misleading_names: List<Text> = ["Otters v Herons", "A - B", "Games", "[games]", "[games] #"]
 
 test "a league gets a true answer if it has a [games] heading anywhere, and none if not" (
