@@ -141,6 +141,16 @@ test "a game or a team with a number in front isn't skipped as a comment" with s
   })
 }
 
+const one_league = "there's already a [standings] heading, and a file holds one league"
+
+test "a second league in the file doesn't put the club out of its own" with scenarios {
+  file =
+    two_teams + "Otters vs Herons: 2\n{each("[standings]", "[ Standings ]")}\nMoles: 15\n[games]\n"
+  with_tool(() => {
+    expect run_command("Otters", input: file) == refusal(1, "line 6: {one_league}")
+  })
+}
+
 test "a file that isn't a league is refused at its first line" with scenarios {
   with_tool(() => {
     expect run_command("A", input: [0xff, 0xfe]) == refusal(1, "line 1: the line isn't UTF-8")
