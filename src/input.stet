@@ -68,6 +68,15 @@ spec fn is_games_heading(line: [u8]) -> Bool {
   line.utf8() is some(text) and heading(tidy_line(text)) == :games
 }
 
+// Each of these headings begins a league.
+pub spec fn standings_heading_count(bytes: [u8]) -> Int {
+  lines_of(bytes).count(line => is_standings_heading(line))
+}
+
+spec fn is_standings_heading(line: [u8]) -> Bool {
+  line.utf8() is some(text) and heading(tidy_line(text)) == :standings
+}
+
 // How many of the lines have to give a team or a series: all those below the first heading that
 // aren't blank, a comment or another heading.
 spec fn entry_count(lines: [[u8]], is_below_heading: Bool) -> Int {
@@ -95,6 +104,7 @@ pub fn parse(bytes: [u8]) -> League {
   claim never panics
   claim if succeeds { has_games_heading(bytes) }
   claim if fails Omission.no_games_heading { not has_games_heading(bytes) }
+  claim if succeeds { standings_heading_count(bytes) <= 1 }
 
   // No team or game is ever skipped, since either could change the verdict.
   claim if succeeds {

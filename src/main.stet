@@ -46,6 +46,9 @@ fn answer(team: Str, bytes: [u8], trip_to: Str? = none, is_brief: Bool = false) 
   // Nobody gets a verdict from a file that doesn't say which games are left.
   claim if succeeds { input.has_games_heading(bytes) }
 
+  // Nor from one that could have another league's teams in it.
+  claim if succeeds { input.standings_heading_count(bytes) <= 1 }
+
   league = input.parse(bytes) catch mistake {
     message = match mistake {
       input.BadLine(line) => "line {line.number}: {line.problem.message()}"

@@ -509,6 +509,14 @@ test "--brief isn't taken for the opponent's name" with scenarios {
 // An entry is a team or a game, to suit the heading above it.
 type LineKind = entry | comment | standings_heading | games_heading
 
+const standings_headings: List<Text> = [
+  "[standings]",
+  "[ Standings ]",
+  "\t[STANDINGS] \r",
+  "\u{feff}[standings]",
+  "[\u{a0}standings]\u{200b}",
+]
+
 const games_headings: List<Text> = [
   "[games]",
   "[ Games ]",
@@ -524,12 +532,13 @@ const misleading_comments: List<Text> = [
 
 const misleading_names: List<Text> = ["Otters v Herons", "A - B", "Games", "[games]", "[games] #"]
 
-test "a league gets a true answer if it has a [games] heading anywhere, and none if not" (
+test "a file gets a true answer just if it has one [standings] heading, and [games] anywhere" (
   games_first: Bool,
   lines: List<(LineKind, Few)>,
 ) {
   var file = if games_first { "[games]" } else { "[standings]" }
   var in_games = games_first, teams = List<Team>(), schedule = List<Series>()
+  var has_standings = not games_first
   for (kind, choice) in lines {
     match kind {
       :entry if not in_games and teams.size < 5 => {
@@ -543,7 +552,16 @@ test "a league gets a true answer if it has a [games] heading anywhere, and none
       }
       :entry | :comment => file.add("\n{misleading_comments[choice]}")
       :standings_heading => {
-        file.add("\n[standings]")
+        if has_standings {
+          // The rest is drawn without this line, so that long files still get an answer.
+          refused = "{file}\n{standings_headings[choice]}\nMoles: 15\n[games]"
+          expect (answer("Moles", refused) catch failure { failure.message })
+            == "line {file.count("\n") + 2}: {one_league}"
+          continue
+        }
+
+        file.add("\n{standings_headings[choice]}")
+        has_standings = true
         in_games = false
       }
       :games_heading => {
