@@ -24,6 +24,7 @@
 13. Every number in that line is one that the full report gives.
 14. Below the first heading, a line is skipped only if it's blank or a comment, whose `#`, or run of
     them, is followed by a space or ends the line.
+15. A file with two `[standings]` headings never gets a verdict.
 
 ## Other rules
 - The fewest wins needed assumes that the other results go the club's way. The wins that make a
@@ -46,8 +47,8 @@
 - Total wins alone decide the order, with no tiebreakers or win percentages.
 - Both sides of every game are in the standings, and every other team there is the club's rival.
 - A proof is short enough if it needs every rival that it names. It needn't be the smallest.
-- The `[games]` heading counts wherever it stands in the file, in any case, and with spaces inside
-  its brackets or around them. In a comment or a team's name, it doesn't count.
+- A heading counts wherever it stands in the file, in any case, and with spaces inside its brackets
+  or around them. In a comment or a team's name, it doesn't count.
 - Where there are several mistakes, the first of these is reported: a line that can't be read, no
   teams in the standings, the missing `[games]` heading, a club that isn't one of the teams, an
   opponent that isn't, no game left between the two. The last is refused even if the club is out.

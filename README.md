@@ -59,6 +59,8 @@ with nothing under it. `race` doesn't guess whether a line under `[standings]` w
 there, `Otters v Herons: 3` is a team with 3 wins, just as `Henry V School: 3` is. So a game that's
 written like that in the standings isn't counted, and the verdict can be wrong.
 
+A file holds one league, so a second `[standings]` heading is refused. `[games]` can be repeated.
+
 Blank lines and comments are skipped. Above the first heading, any line that begins with `#` is a
 comment. Below it, the `#`, or a run of them, has to be followed by a space or end the line. Any
 other line that begins with `#` is refused there, such as `#41 Otters vs Herons` or even `#East`.
@@ -188,6 +190,7 @@ file, and writing out most of the report, are only tested.
 **Proved,** for any file:
 
 - It gets no verdict without the `[games]` heading, and if it has one, that's never found missing.
+- It gets no verdict with two `[standings]` headings.
 - If it's read as a league, that has one team or pairing for each line below the first heading that
   isn't blank, a comment or another heading. So none of those is skipped.
 - Nothing in it can crash the code that reads it as a league, as long as memory lasts.

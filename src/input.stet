@@ -15,6 +15,7 @@ pub type Problem =
   | not_utf8
   | control_character
   | expected_heading
+  | second_standings
   | expected_team
   | expected_game
   | entry_or_comment
@@ -30,6 +31,7 @@ pub fn Problem.message(self) -> Text {
     :not_utf8 => "the line isn't UTF-8"
     :control_character => "the line has a control character in it"
     :expected_heading => "expected the heading [standings] or [games]"
+    :second_standings => "there's already a [standings] heading, and a file holds one league"
     :expected_team => `expected a team and its wins, as in "Otters: 12"`
     :expected_game => `expected a game, as in "Otters vs Herons" or "Otters vs Herons: 3"`
     :entry_or_comment =>
@@ -115,6 +117,9 @@ pub fn parse(bytes: [u8]) -> League {
   for line in (bytes.strip_prefix(byte_order_mark) else bytes).split('\n') {
     invariant has_games_heading(bytes)
       == (reader.saw_games_heading or _rest.remaining().any(later => is_games_heading(later)))
+    invariant standings_heading_count(bytes)
+      == (if reader.saw_standings_heading { 1 } else { 0 })
+        + _rest.remaining().count(later => is_standings_heading(later))
     invariant entry_count(lines_of(bytes), false)
       == reader.teams.size
         + reader.schedule.size
@@ -142,6 +147,7 @@ type Section = standings | games
 
 type Reader {
   section: Section? = none,
+  saw_standings_heading: Bool = false,
   saw_games_heading: Bool = false,
   teams: List<Team> = [],
   ids_by_key: Map<Text, TeamId> = Map(),
@@ -155,6 +161,8 @@ type Reader {
 fn Reader.read_line(edit self, bytes: [u8]) {
   claim if succeeds {
     @saw_games_heading == (old @saw_games_heading or is_games_heading(bytes))
+      and @saw_standings_heading == (old @saw_standings_heading or is_standings_heading(bytes))
+      and not (old @saw_standings_heading and is_standings_heading(bytes))
   }
 
   claim if succeeds {
@@ -177,8 +185,13 @@ fn Reader.read_line(edit self, bytes: [u8]) {
   if line.chars.any(char => char.is_unsafe_to_print()) { fail Problem.control_character }
 
   if heading(line) is some(section) {
+    match section {
+      :standings if @saw_standings_heading => fail Problem.second_standings
+      :standings => @saw_standings_heading = true
+      :games => @saw_games_heading = true
+    }
+
     @section = section
-    if section == :games { @saw_games_heading = true }
     return
   }
 
