@@ -448,6 +448,28 @@ test "--brief gives a club that's in the race its fewest wins, wherever it's put
   )
 }
 
+test "--brief says that its fewest wins need the other results to go the club's way"
+    with scenarios {
+  (file, gist) = each(
+    (
+      "[standings]\nOtters: 12\nHerons: 10\nRed Kites: 4\n[games]\n"
+        + "Otters vs Herons\nOtters vs Red Kites: 3\nHerons vs Red Kites: 3\n",
+      "can still finish first. Fewest wins needed, if the other results go the club's way: 0 of 4",
+    ),
+    (
+      "[standings]\nOtters: 13\nHerons: 12\n[games]\nOtters vs Herons\n",
+      "sure to finish at least level, and can still finish first alone. "
+        + "Fewest wins needed to finish alone, if the other results go the club's way: 1 of 1",
+    ),
+    (
+      "#Week: 9\n[standings]\n# 1 Fans: 14\nOtters: 12\nHerons: 13\n[games]\n## Round 10\n"
+        + "Otters vs Herons\n###\n# 41 Otters vs Herons\n[games]\nHerons vs Otters\n",
+      "can still finish first. Fewest wins needed, if the other results go the club's way: 2 of 2",
+    ),
+  )
+  expect_report("Otters --brief", file, "Otters: {gist}.")
+}
+
 test "--brief says that a club has first place wrapped up" with scenarios {
   file = "[standings]\nOtters: 9\nHerons: 11\nRed Kites: 14\n[games]\n"
     + "Red Kites vs Herons\nHerons vs Otters\nOtters vs Red Kites: 2\n"
