@@ -82,23 +82,25 @@ pub fn read_back_trip(league: League, club: Size, opponent: Size, report: Str) -
   window
 }
 
-// Retypes the gist of a report by hand, so every number and every rival is copied from its text.
+// Retypes the gist of a report by hand, so every number, what it assumes and every rival is copied
+// from its text.
 pub fn retype(club_name: Str, report: Str) -> Text {
   blocks = report.split_text("\n\n").list()
   headline = blocks[0].lines()[0]
+  condition = after(blocks[1].lines()[0], "Fewest wins needed")
   alone = cells(blocks[1].lines()[1])[1]
   level = cells(blocks[1].lines()[2])[1]
   match headline.trim_prefix("{club_name}: ") {
     "sure to finish first alone." => "{club_name}: sure to finish first.\n"
     "sure to finish level at the top, but not first alone." => "{headline}\n"
     "sure to finish at least level, and can still finish first alone." =>
-      "{headline} Fewest wins needed to finish alone: {alone}.\n"
+      "{headline} Fewest wins needed to finish alone{condition} {alone}.\n"
     "can still finish first alone." if alone == level =>
-      "{club_name}: can still finish first. Fewest wins needed: {alone}.\n"
+      "{club_name}: can still finish first. Fewest wins needed{condition} {alone}.\n"
     "can still finish first alone." =>
-      "{headline} Fewest wins needed: {alone}, or {level} to finish level.\n"
+      "{headline} Fewest wins needed{condition} {alone}, or {level} to finish level.\n"
     "can still finish level at the top, but not first alone." =>
-      "{headline} Fewest wins needed: {level}.\n"
+      "{headline} Fewest wins needed{condition} {level}.\n"
     else => {
       best = plural(leading_number(after(blocks[0], "best total is ")), "win")
       "{club_name}: out of the race, with {best} at best. {retype_proof(blocks[2..])}\n"

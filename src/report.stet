@@ -132,14 +132,17 @@ spec fn true_gist(league: League, club: TeamId, level: Int, alone: Size?) -> Str
   answer = true_answer(league, club)
   games = league.games_to_play(club)
   is_sure_level = is_sure(league, club, :at_least_level)
+  condition = "if the other results go the club's way"
   match alone {
     none if is_sure_level => answer
-    none => "{answer}. Fewest wins needed: {level} of {games}"
+    none => "{answer}. Fewest wins needed, {condition}: {level} of {games}"
     some(_) if is_sure(league, club, :alone) => "sure to finish first"
-    some(wins) if is_sure_level => "{answer}. Fewest wins needed to finish alone: {wins} of {games}"
-    some(wins) if wins == level => "can still finish first. Fewest wins needed: {wins} of {games}"
-    some(wins) =>
-      "{answer}. Fewest wins needed: {wins} of {games}, or {level} of {games} to finish level"
+    some(wins) if is_sure_level =>
+      "{answer}. Fewest wins needed to finish alone, {condition}: {wins} of {games}"
+    some(wins) if wins == level =>
+      "can still finish first. Fewest wins needed, {condition}: {wins} of {games}"
+    some(wins) => "{answer}. Fewest wins needed, {condition}: {wins} of {games}, "
+      + "or {level} of {games} to finish level"
   }
 }
 
