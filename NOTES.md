@@ -1,10 +1,7 @@
 # Notes
 
 ## Open questions
-- Is the wording of `--brief` right where a tie comes into it? Its ticket says only "finish first",
-  and in each of its examples, that's equally true of finishing alone and of finishing level. Rule 3
-  forbids blurring the two. So wherever counting a tie as first would change the line, it names the
-  finish in the report's words, and gives the fewest wins for each. README.md lists those lines.
+None.
 
 ## Rules that must always hold
 1. Every scenario gives each remaining game exactly one winner.
@@ -40,8 +37,8 @@
   club's is. Only `--trip` with nothing after it is a wrong command line.
 - If some results make the trip's game the difference between first alone and below the top, the
   ones that are shown do.
-- The brief line leaves out the fewest wins for a finish that the club is already sure of. It's
-  never cut short, however many rivals the proof has.
+- The brief line leaves out the fewest wins for a finish that the club is already sure of. Wherever
+  it gives them, it has the report's condition. It's never cut short, however many rivals there are.
 - `--brief` can't come between `--trip` and its opponent. There, as with any option, the command
   line is refused with a message about a value that starts with a dash.
 - Total wins alone decide the order, with no tiebreakers or win percentages.

@@ -136,15 +136,17 @@ For a single rival, that's its wins so far, as in `Herons must finish with at le
 isn't out gets one of these, where `3 of 4` means 3 wins in the 4 games that it has left:
 
 - `sure to finish first.`
-- `can still finish first. Fewest wins needed: 3 of 4.`
+- `can still finish first. Fewest wins needed, if the other results go the club's way: 3 of 4.`
 
 In both, "first" means first alone, and a tie would take no fewer wins. Wherever a tie does make a
 difference, the line says which finish it means:
 
-- `can still finish first alone. Fewest wins needed: 3 of 4, or 2 of 4 to finish level.`
-- `can still finish level at the top, but not first alone. Fewest wins needed: 2 of 2.`
+- `can still finish first alone. Fewest wins needed, if the other results go the club's way:
+  3 of 4, or 2 of 4 to finish level.`
+- `can still finish level at the top, but not first alone. Fewest wins needed, if the other results
+  go the club's way: 2 of 2.`
 - `sure to finish at least level, and can still finish first alone. Fewest wins needed to finish
-  alone: 1 of 1.`
+  alone, if the other results go the club's way: 1 of 1.`
 - `sure to finish level at the top, but not first alone.`
 
 With `--trip` as well, it prints just the first line of the trip's report.
@@ -173,7 +175,8 @@ file, and writing out most of the report, are only tested.
 - The wins that one of those rivals must reach are their average, rounded up. That number is said to
   beat the club's best total only if it's higher, and to match it only if it's equal.
 - For a club that's still in the race, the whole brief line is true, with the exact fewest wins and
-  its games left. For a club that's out, the first sentence is true, with its best total.
+  its games left. It never gives fewest wins without saying that the other results have to go the
+  club's way. For a club that's out, the first sentence is true, with its best total.
 
 **Proved,** for any trip that gets an answer:
 

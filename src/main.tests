@@ -444,7 +444,7 @@ test "--brief gives a club that's in the race its fewest wins, wherever it's put
   expect_report(
     arguments,
     four_meetings,
-    "Otters: can still finish first. Fewest wins needed: 3 of 4.",
+    "Otters: can still finish first. Fewest wins needed, if the other results go the club's way: 3 of 4.",
   )
 }
 

@@ -9,6 +9,9 @@ import ./scenario { Finish, Scenario, Score }
 import ./trip { Stakes, Trip }
 import ./verdict { Plan, Verdict, is_fewest, is_possible, proves_impossible }
 
+// The fewest wins are never given without this, since alone they'd read as a guarantee.
+const with_help = "if the other results go the club's way"
+
 pub fn describe(league: League, club: TeamId, verdict: Verdict) -> Text {
   require club < league.teams.size
   proved require verdict.is_right(league, club)
@@ -115,13 +118,15 @@ pub fn summarize(league: League, club: TeamId, verdict: Verdict) -> Text {
     :out(rivals) => "out of the race, with {counted(league.best_total(club), "win")} at best. "
       + report.why_out(rivals)
     :level_at_best(_, _) if is_sure_level => answer
-    :level_at_best(tie, _) => "{answer}. Fewest wins needed: {report.needed(tie.wins)}"
+    :level_at_best(tie, _) => "{answer}. Fewest wins needed, {with_help}: {report.needed(tie.wins)}"
     :alone(_, _) if is_sure_alone => "sure to finish first"
     :alone(plan, _) if is_sure_level =>
-      "{answer}. Fewest wins needed to finish alone: {report.needed(plan.wins)}"
-    :alone(plan, some(tie)) => "{answer}. Fewest wins needed: {report.needed(plan.wins)}, "
-      + "or {report.needed(tie.wins)} to finish level"
-    :alone(plan, none) => "can still finish first. Fewest wins needed: {report.needed(plan.wins)}"
+      "{answer}. Fewest wins needed to finish alone, {with_help}: {report.needed(plan.wins)}"
+    :alone(plan, some(tie)) =>
+      "{answer}. Fewest wins needed, {with_help}: {report.needed(plan.wins)}, "
+        + "or {report.needed(tie.wins)} to finish level"
+    :alone(plan, none) =>
+      "can still finish first. Fewest wins needed, {with_help}: {report.needed(plan.wins)}"
   }
 
   "{report.name(club)}: {gist}.\n"
@@ -200,8 +205,7 @@ fn Report.fewest_wins(self, alone: Size?, at_least_level: Size?) -> Text {
   proved require is_fewest(alone, @league, @club, :alone)
   proved require is_fewest(at_least_level, @league, @club, :at_least_level)
 
-  "Fewest wins needed, if the other results go the club's way:\n"
-    + @wins_table(alone, at_least_level)
+  "Fewest wins needed, {with_help}:\n" + @wins_table(alone, at_least_level)
 }
 
 fn Report.wins_for_certain(self, alone: Size?, at_least_level: Size?) -> Text {

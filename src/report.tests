@@ -229,27 +229,37 @@ test "the first line says what the club is sure of, only if it can't finish belo
 }
 
 test "a summary says a plain \"first\" only where a tie makes no difference" {
+  condition = "if the other results go the club's way"
   (league, gist) = each(
     (league_of([9, 7], [(0, 1, 1)]), "sure to finish first"),
     (league_of([0], []), "sure to finish first"),
-    (league_of([7, 7], [(0, 1, 1)]), "can still finish first. Fewest wins needed: 1 of 1"),
+    (
+      league_of([7, 7], [(0, 1, 1)]),
+      "can still finish first. Fewest wins needed, {condition}: 1 of 1",
+    ),
     (
       league_of([9, 7, 7], [(1, 2, 3)]),
-      "can still finish level at the top, but not first alone. Fewest wins needed: 0 of 0",
+      "can still finish level at the top, but not first alone. "
+        + "Fewest wins needed, {condition}: 0 of 0",
     ),
-    (league_of([9, 7, 0], [(1, 2, 3)]), "can still finish first. Fewest wins needed: 0 of 0"),
+    (
+      league_of([9, 7, 0], [(1, 2, 3)]),
+      "can still finish first. Fewest wins needed, {condition}: 0 of 0",
+    ),
     (
       league_of([0, 0], [(0, 1, 4)]),
-      "can still finish first alone. Fewest wins needed: 3 of 4, or 2 of 4 to finish level",
+      "can still finish first alone. "
+        + "Fewest wins needed, {condition}: 3 of 4, or 2 of 4 to finish level",
     ),
     (
       league_of([8, 10, 3], [(0, 2, 2)]),
-      "can still finish level at the top, but not first alone. Fewest wins needed: 2 of 2",
+      "can still finish level at the top, but not first alone. "
+        + "Fewest wins needed, {condition}: 2 of 2",
     ),
     (
       league_of([9, 8], [(0, 1, 1)]),
       "sure to finish at least level, and can still finish first alone. "
-        + "Fewest wins needed to finish alone: 1 of 1",
+        + "Fewest wins needed to finish alone, {condition}: 1 of 1",
     ),
     (league_of([9, 9], []), "sure to finish level at the top, but not first alone"),
   )

@@ -64,7 +64,7 @@ expect_text 'best total is 8589934590'
 expect_text 'To finish first alone     2147483648 of 4294967295'
 
 "$PROGRAM" A widest --brief > out
-expect_text 'A: can still finish first. Fewest wins needed: 2147483648 of 4294967295.'
+expect_text "A: can still finish first. Fewest wins needed, if the other results go the club's way: 2147483648 of 4294967295."
 
 "$PROGRAM" A widest --trip B > out
 expect_text 'Most    2147483647 of 4294967294'
