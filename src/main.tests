@@ -501,6 +501,25 @@ test "--brief with --trip prints the first line of the trip's report" with scena
   expect_report(arguments, four_meetings, line)
 }
 
+test "a name that's copied from a chat matches, and is printed without its marks" with scenarios {
+  (arguments, file) = each(
+    (
+      "Otters\u{200f} --brief",
+      "[standings]\nOtters\u{200e}: 12\n\u{200f}Red \u{61c}Kites\u{200e}: 14\n[games]\n"
+        + "\u{200e}Otters vs Red Kites\u{200f}\n",
+    ),
+    (
+      "Otters\u{200e} --brief",
+      "[standings]\nOtters: 12\nRed Kites: 14\n[games]\nOtters vs Red Kites\n",
+    ),
+  )
+  expect_report(
+    arguments,
+    file,
+    "Otters: out of the race, with 13 wins at best. Red Kites must finish with at least 14.",
+  )
+}
+
 test "a mistake is refused in the same way with --brief" with scenarios {
   (arguments, file, exit_code) = each(
     ("Otters --trip Voles", four_meetings, 1),
