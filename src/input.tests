@@ -96,10 +96,29 @@ test "a name keeps its joiner, and a mark that reverses a line is refused" {
   expect_problem("[standings]\n\u{202e}T0: 21", 2, :control_character)
 }
 
+test "a name matches with any invisible character but an override, an embedding or an isolate" {
+  ranges = unicode.property_ranges("Default_Ignorable_Code_Point") else panic("no such property")
+  for range in ranges.chunks(2) {
+    for code in range[0]..=range[1] {
+      char = Char.of(u32(code)) else panic("not a character")
+      text = "[standings]\nT{char}0: 1\nT1: 2\n[games]\nT0 vs {char}T1"
+      if code is 0x202a..=0x202e | 0x2066..=0x2069 {
+        expect_problem(text, 2, :control_character)
+        expect find_team(league_of([1], []), "T0{char}") is none
+      } else {
+        expect parse(text).games_left(0) == 1 and find_team(parse(text), "T1{char}") == 1
+      }
+    }
+  }
+}
+
 const invisibles: List<Text> = [
   "\u{ad}",
+  "\u{61c}",
   "\u{200b}",
   "\u{200d}",
+  "\u{200e}",
+  "\u{200f}",
   "\u{2060}",
   "\u{fe0f}",
   "\u{feff}",

@@ -57,6 +57,42 @@ test "from the file to the printed report, the club that's named gets a true ans
   }
 }
 
+// The last two can't be a team's.
+const names_to_mark: List<Text> = ["Red Kites", "Östers, C\u{200c}F", "בית\u{5f4}ר 2", "A vs B", ""]
+
+// Puts a direction mark at each of the places, which count characters and go round the name.
+fn with_marks(name: Str, marks: [(u8, Few)]) -> Text {
+  var chars = name.char_list()
+  for (place, kind) in marks {
+    chars.insert(Int(place) % (chars.size + 1), ['\u{200e}', '\u{200f}', '\u{61c}'][kind % 3])
+  }
+
+  chars.map(char => "{char}").join("")
+}
+
+// The names are those of two teams, two sides of a game, the club and the opponent.
+fn replies(names: [Text]) -> List<Text> {
+  file = "[standings]\n{names[0]}: 1\n{names[1]}: 2\n[games]\n{names[2]} vs {names[3]}\n"
+  [false, true].flat_map(is_brief => [
+    answer(names[4], file, is_brief: is_brief) catch failure { failure.message },
+    answer(names[4], file, trip_to: names[5], is_brief: is_brief) catch failure { failure.message },
+  ])
+}
+
+test "direction marks in any of the names change no answer, and no message" (
+  marks: [List<(u8, Few)>; 6],
+  changed: u8,
+  changed_to: Few,
+) {
+  for first in 0..3 {
+    var names = List.filled_by(6, i => names_to_mark[(first + i % 2) % 3])
+    expect replies(List.filled_by(6, i => with_marks(names[i], marks[i]))) == replies(names)
+
+    names[Int(changed) % 6] = names_to_mark[changed_to]
+    expect replies(List.filled_by(6, i => with_marks(names[i], marks[i]))) == replies(names)
+  }
+}
+
 test "each club in the example gets a whole report" with scenarios {
   league = input.parse(river)
   club = each(0..5)
