@@ -22,6 +22,7 @@ None.
 14. Below the first heading, a line is skipped only if it's blank or a comment, whose `#`, or run of
     them, is followed by a space or ends the line.
 15. A file with two `[standings]` headings never gets a verdict.
+16. Adding direction marks (U+200E, U+200F or U+061C) to a name never changes an answer.
 
 ## Other rules
 - The fewest wins needed assumes that the other results go the club's way. The wins that make a
@@ -54,6 +55,10 @@ None.
   finishing alone.
 - Names match whatever their case, spacing and invisible characters, except that the Turkish ı and İ
   match only themselves. A name can't have a colon, a control character or the word "vs" in it.
+- Direction marks are invisible characters, but names are printed without them, in messages too.
+  Direction overrides, embeddings and isolates are control characters.
+- An invisible character is ignored in a name and at either end of a line. One that's in a count or
+  inside a heading's brackets gets its line refused.
 - A team has to be in the standings, once, before a game names it.
 - A pair that's listed twice plays twice, even with the names swapped. Results keep the file's order.
 - A tab or a no-break space counts as the space after a comment's `#`, but an invisible character

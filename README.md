@@ -214,6 +214,8 @@ and that an answer passes only if:
 
 - That the league that's read is the one in the file, including which lines count as headings. That
   the club, the opponent and the kind of report are the ones that you asked for.
+- That names match whatever their invisible characters, and that direction marks in a name change
+  no answer.
 - That the checks always pass, so that there is a verdict, and that a proof needs every rival that
   it names. This is tried on close races of up to 30 teams, some with billions of wins.
 - Each report below its first line: which sections it has, and that their numbers, results and

@@ -182,7 +182,7 @@ fn Reader.read_line(edit self, bytes: [u8]) {
   line = tidy_line(text)
   if @section is not none and could_be_entry_or_comment(line) { fail Problem.entry_or_comment }
   if line.is_empty() or line.starts_with("#") { return }
-  if line.chars.any(char => char.is_unsafe_to_print()) { fail Problem.control_character }
+  if line.chars.any(char => is_control(char)) { fail Problem.control_character }
 
   if heading(line) is some(section) {
     match section {
@@ -248,10 +248,10 @@ fn heading(line: Str) -> Section? {
   Section.from_name(name.trim().lower_ascii())
 }
 
-// Splits the text at each word that is "vs" or "vs.", in either case.
+// Splits the text into names at each word that is "vs" or "vs.", in either case.
 fn sides(text: Str) -> List<Text> {
   var names: List<Text> = [""]
-  for word in text.words() {
+  for word in without_direction_marks(text).words() {
     if visible(word).trim_suffix(".").equals_no_case_ascii("vs") {
       names.push("")
     } else {
@@ -272,7 +272,7 @@ fn parse_count(text: Str) -> u32 {
 
 fn name_key(name: Str) -> Text { unicode.name_key(tidy_spaces(visible(name))) }
 
-// This is only for comparing. A name keeps its invisible characters, which some scripts need.
+// This is only for comparing. A name keeps most invisible characters, which some scripts need.
 fn visible(text: Str) -> Text {
   var shown = ""
   for char in text.chars {
@@ -282,10 +282,23 @@ fn visible(text: Str) -> Text {
   shown
 }
 
-// A mark that changes the text's direction doesn't count, since it changes what a reader sees.
-fn is_invisible(char: Char) -> Bool {
-  unicode.is_default_ignorable(char) and not char.is_unsafe_to_print()
+// No name is printed with these, since they could reorder the numbers beside it.
+pub fn without_direction_marks(name: Str) -> Text {
+  var kept = ""
+  for char in name.chars {
+    if not is_direction_mark(char) { kept.push_char(char) }
+  }
+
+  kept
 }
+
+fn is_invisible(char: Char) -> Bool { unicode.is_default_ignorable(char) and not is_control(char) }
+
+// Direction overrides, embeddings and isolates count, since they change what a reader sees.
+fn is_control(char: Char) -> Bool { char.is_unsafe_to_print() and not is_direction_mark(char) }
+
+// These often come with text that's copied from a chat.
+fn is_direction_mark(char: Char) -> Bool { char is '\u{200e}' | '\u{200f}' | '\u{61c}' }
 
 fn tidy_line(text: Str) -> Text {
   tidy_spaces(unicode.trim_where(text, char => char.is_space() or is_invisible(char)))

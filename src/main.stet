@@ -81,8 +81,9 @@ fn answer_trip(league: League, club: TeamId, opponent: TeamId, is_brief: Bool) -
 
 fn team_named(league: League, name: Str) -> TeamId {
   input.find_team(league, name) else {
+    typed = input.without_direction_marks(name)
     names = league.teams.map(known => known.name).join(", ")
-    fail Failure { trouble: :bad_input, message: "\"{name}\" isn't one of the teams: {names}" }
+    fail Failure { trouble: :bad_input, message: "\"{typed}\" isn't one of the teams: {names}" }
   }
 }
 
