@@ -529,6 +529,22 @@ test "--brief gives a club that's out its best total and the rivals that prove i
   expect_report(arguments, file, "Voles: out of the race, with {gist}.")
 }
 
+test "--brief quotes the rivals whose names would run together" with scenarios {
+  (file, gist) = each(
+    (
+      "[standings]\nOtters: 10\nBrighton and Hove: 10\nDagenham and Redbridge: 10\n[games]\n"
+        + "Brighton and Hove vs Dagenham and Redbridge\n",
+      `10 wins at best. "Brighton and Hove" and "Dagenham and Redbridge" must average at least 10 1/2`,
+    ),
+    (
+      "[standings]\nOtters: 11\nBrighton And Hove: 10\nKites, Red: 10\nHighland: 10\n[games]\n"
+        + "Brighton And Hove vs Kites, Red: 2\nKites, Red vs Highland\nHighland vs Brighton And Hove\n",
+      `11 wins at best. "Brighton And Hove", "Kites, Red" and Highland must average at least 11 1/3`,
+    ),
+  )
+  expect_report("Otters --brief", file, "Otters: out of the race, with {gist}.")
+}
+
 test "--brief with --trip prints the first line of the trip's report" with scenarios {
   (arguments, line) = each(
     ("Otters --brief --trip herons", "Otters: the game against Herons can still matter."),
