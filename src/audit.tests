@@ -121,7 +121,9 @@ fn retype_proof(blocks: [Str]) -> Text {
       names.add(if i == rows.size - 1 { " and " } else { ", " })
     }
 
-    names.add(after(cells(row)[0], "Wins so far for "))
+    name = after(cells(row)[0], "Wins so far for ")
+    needs_quotes = name.has(',') or " {name.lower_ascii()} ".contains(" and ")
+    names.add(if needs_quotes { "\"{name}\"" } else { name })
   }
 
   "{names} must average at least {after(blocks[1].lines()[0], " = ")}"

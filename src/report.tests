@@ -283,6 +283,65 @@ test "a summary lists the proof's rivals in the order of the standings, with the
   expect summary_of(league) == "T0: out of the race, with {gist}.\n"
 }
 
+// Parts of a name, and whether a reader could take each for the end of one.
+table NamePart  | text: Str        | ends_a_name: Bool {
+  plain         | "Hove"           | false
+  lower         | "and"            | true
+  upper         | "AND"            | true
+  mixed         | "aNd"            | true
+  with_joiner   | "a\u{200d}nd"    | true
+  in_brackets   | "(and)"          | true
+  with_hyphens  | "Rock-and-Roll"  | true
+  comma         | "Kites,"         | true
+  inner_comma   | "1,000"          | true
+  word_start    | "Andover"        | false
+  word_end      | "Highland"       | false
+  soft_hyphen   | "Highl\u{ad}and" | false
+  after_accent  | "Åand"           | false
+  before_accent | "And\u{301}"     | false
+  with_digit    | "And1"           | false
+  ampersand     | "&"              | false
+}
+
+type Name = List<NamePart> where 1 <= it.size <= 3
+type Names = List<Name> where 1 <= it.size <= 5
+
+// Splits a list at each ", " and " and " that isn't in quotes, as a reader would.
+fn read_list(list: Str) -> List<Text> {
+  var marked = List<Text>()
+  for i, piece in list.split('"').list() {
+    marked.push(
+      if i % 2 == 1 { copy piece } else { piece.replace(", ", "|").replace(" and ", "|") }
+    )
+  }
+
+  marked.join("\"").split('|').map(item => copy item)
+}
+
+test "a summary's rivals can be told apart, and only those that need quotes have them" (
+  rivals: Names,
+) {
+  // The rivals play in a chain, with one game too many for the club, so the proof needs them all.
+  var wins = List.filled(rivals.size + 1, 0)
+  wins[0] = 1
+  wins[1] += 1
+  wins[rivals.size] += 1
+  chain = league_of(wins, List.filled_by(rivals.size - 1, i => (i + 1, i + 2, 1)))
+
+  var teams = chain.teams, expected = List<Text>()
+  teams[0].name = "Us, and Them"
+  for i, parts in rivals {
+    name = parts.map(part => part.text).join(" ")
+    teams[i + 1].name = name
+    expected.push(if parts.any(part => part.ends_a_name) { "\"{name}\"" } else { name })
+  }
+
+  summary = summary_of(League { teams, schedule: chain.schedule })
+  start = "Us, and Them: out of the race, with 1 win at best. "
+  list = summary.strip_prefix(start)?.cut_text(" must ").0 else panic("expected a list")
+  if rivals.size == 1 { expect list == teams[1].name } else { expect read_list(list) == expected }
+}
+
 test "in a full-sized league, the summary is one line that's taken from the report" (seed: u32) {
   league = tight_league(seed)
   summary = summary_of(league)
