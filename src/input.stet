@@ -7,6 +7,7 @@
 //   [games]
 //   Otters vs Red Kites: 3
 import unicode
+import ./characters { is_control, is_invisible, visible, without_direction_marks }
 import ./league { League, Series, Team, TeamId, max_games }
 
 pub data BadLine { number: Int, problem: Problem }
@@ -271,34 +272,6 @@ fn parse_count(text: Str) -> u32 {
 }
 
 fn name_key(name: Str) -> Text { unicode.name_key(tidy_spaces(visible(name))) }
-
-// This is only for comparing. A name keeps most invisible characters, which some scripts need.
-fn visible(text: Str) -> Text {
-  var shown = ""
-  for char in text.chars {
-    if not is_invisible(char) { shown.push_char(char) }
-  }
-
-  shown
-}
-
-// No name is printed with these, since they could reorder the numbers beside it.
-pub fn without_direction_marks(name: Str) -> Text {
-  var kept = ""
-  for char in name.chars {
-    if not is_direction_mark(char) { kept.push_char(char) }
-  }
-
-  kept
-}
-
-fn is_invisible(char: Char) -> Bool { unicode.is_default_ignorable(char) and not is_control(char) }
-
-// Direction overrides, embeddings and isolates count, since they change what a reader sees.
-fn is_control(char: Char) -> Bool { char.is_unsafe_to_print() and not is_direction_mark(char) }
-
-// These often come with text that's copied from a chat.
-fn is_direction_mark(char: Char) -> Bool { char is '\u{200e}' | '\u{200f}' | '\u{61c}' }
 
 fn tidy_line(text: Str) -> Text {
   tidy_spaces(unicode.trim_where(text, char => char.is_space() or is_invisible(char)))

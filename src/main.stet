@@ -2,6 +2,7 @@
 import cli
 import io
 import system
+import ./characters
 import ./input
 import ./league { League, TeamId }
 import ./report
@@ -81,7 +82,7 @@ fn answer_trip(league: League, club: TeamId, opponent: TeamId, is_brief: Bool) -
 
 fn team_named(league: League, name: Str) -> TeamId {
   input.find_team(league, name) else {
-    typed = input.without_direction_marks(name)
+    typed = characters.without_direction_marks(name)
     names = league.teams.map(known => known.name).join(", ")
     fail Failure { trouble: :bad_input, message: "\"{typed}\" isn't one of the teams: {names}" }
   }
