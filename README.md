@@ -132,8 +132,11 @@ is one that the report gives, and a club that's out gets the rivals from the rep
     $ out/race Voles examples/river.txt --brief
     Voles: out of the race, with 15 wins at best. Herons and Red Kites must average at least 16.
 
-For a single rival, that's its wins so far, as in `Herons must finish with at least 9.` A club that
-isn't out gets one of these, where `3 of 4` means 3 wins in the 4 games that it has left:
+For a single rival, that's its wins so far, as in `Herons must finish with at least 9.` In a list of
+two or more, a name that has a comma or the whole word "and", in any case, is put in double quotes,
+as in `"Brighton and Hove", "Kites, Red" and Highland`.
+
+A club that isn't out gets one of these, where `3 of 4` means 3 wins in the 4 games it has left:
 
 - `sure to finish first.`
 - `can still finish first. Fewest wins needed, if the other results go the club's way: 3 of 4.`
@@ -222,7 +225,7 @@ and that an answer passes only if:
   tables are printed as they were worked out.
 - That an average is printed as the right number, such as `15 1/3`, in a report or a brief line.
 - That `--brief` prints exactly one line. For a club that's out, that its second sentence is there,
-  and names the rivals from the report's proof, in the same order.
+  and names the rivals from the report's proof, in the same order, with quotes where they're needed.
 - Printing the report, the messages for mistakes, and the exit codes.
 
 The tests read every line of a report back and add it up again, with none of the program's code. In

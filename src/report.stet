@@ -3,6 +3,7 @@
 import unicode
 import ./average { Average }
 import ./certainty { certain_wins, is_certain, is_sure, results_exist }
+import ./characters
 import ./league { Goal, League, Series, TeamId }
 import ./rivals { Group, outpacing_is_enough }
 import ./scenario { Finish, Scenario, Score }
@@ -341,8 +342,21 @@ fn Report.why_out(self, rivals: Group) -> Text {
   }
 
   average = Average.of(rivals.wins(@league) + rivals.shared_games(@league), names.size)
-  last = names.size - 1
-  "{names[..last].join(", ")} and {names[last]} must average at least {average.text()}"
+  listed = names.map(name => name_in_list(name))
+  last = listed.size - 1
+  "{listed[..last].join(", ")} and {listed[last]} must average at least {average.text()}"
+}
+
+// Without quotes, a name that has a comma or the word "and" would read as two.
+fn name_in_list(name: Str) -> Text {
+  shown = characters.visible(name)
+  words =
+    unicode.split_where(shown, char => char.is_space() or unicode.is_punctuation_or_symbol(char))
+  if name.has(',') or words.any(word => word.equals_no_case_ascii("and")) {
+    "\"{name}\""
+  } else {
+    name
+  }
 }
 
 fn Report.sum_rows(self, rivals: Group, total: Int) -> List<List<Text>> {
