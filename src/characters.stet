@@ -13,6 +13,8 @@ pub fn visible(text: Str) -> Text {
 
 // No name is printed with these, since they could reorder the numbers beside it.
 pub fn without_direction_marks(name: Str) -> Text {
+  if name.is_ascii() { return name }
+
   var kept = ""
   for char in name.chars {
     if not is_direction_mark(char) { kept.push_char(char) }
