@@ -1,8 +1,8 @@
 # Notes
 
 ## Open questions
-- Is "and" a whole word when punctuation sets it off, as in `Rock-and-Roll` or `Brighton (and Hove)`?
-  The ticket doesn't say. It counts as one, as it would in a search, so the brief line quotes those.
+- Is "and" a whole word when punctuation sets it off, as in `Rock-and-Roll` or `Hove (and Hull)`?
+  For now it is, as it would be in a search, so the brief line's list of rivals quotes those names.
 
 ## Rules that must always hold
 1. Every scenario gives each remaining game exactly one winner.
@@ -42,7 +42,7 @@
 - The brief line leaves out the fewest wins for a finish that the club is already sure of. Wherever
   it gives them, it has the report's condition. It's never cut short, however many rivals there are.
 - In the brief line's list of rivals, only the ASCII comma counts as a comma, and a double quote in
-  a name is printed as it is. The reports and the messages add no quotes to the names that they list.
+  a name is printed as it is. Reports and messages add no quotes to the names that they list.
 - `--brief` can't come between `--trip` and its opponent. There, as with any option, the command
   line is refused with a message about a value that starts with a dash.
 - Total wins alone decide the order, with no tiebreakers or win percentages.

@@ -215,8 +215,9 @@ and that an answer passes only if:
 
 **Only tested,** since this is where the proofs stop:
 
-- That the league that's read is the one in the file, including which lines count as headings. That
-  the club, the opponent and the kind of report are the ones that you asked for.
+- That the league that's read is the one in the file, including which lines count as headings, and
+  how a line's spaces and invisible characters are tidied before it's judged blank or a comment.
+  That the club, the opponent and the kind of report are the ones that you asked for.
 - That names match whatever their invisible characters, and that direction marks in a name change
   no answer.
 - That the checks always pass, so that there is a verdict, and that a proof needs every rival that
