@@ -137,6 +137,7 @@ test "a mistake is named, and no verdict is given" with scenarios {
     expect run_command("A", input: "[standings]\nA: 1\n[games]\nA vs B")
       == refusal(1, `line 4: "B" isn't in the standings above`)
     expect run_command("A missing") == refusal(2, `"missing": no such file or folder`)
+    expect run_command("Otters missing.txt") == refusal(2, `"missing.txt": no such file or folder`)
     expect run_command("").exit_code == 2
   })
 }
@@ -541,6 +542,10 @@ test "--brief quotes the rivals whose names would run together" with scenarios {
         + "Brighton And Hove vs Kites, Red: 2\nKites, Red vs Highland\nHighland vs Brighton And Hove\n",
       `11 wins at best. "Brighton And Hove", "Kites, Red" and Highland must average at least 11 1/3`,
     ),
+    (
+      "[standings]\nOtters: 10\nRock-and-Roll: 10\nAndover: 10\n[games]\nAndover vs Rock-and-Roll\n",
+      `10 wins at best. "Rock-and-Roll" and Andover must average at least 10 1/2`,
+    ),
   )
   expect_report("Otters --brief", file, "Otters: out of the race, with {gist}.")
 }
@@ -699,4 +704,137 @@ test "a reader that goes away ends the tool with 141" with scenarios {
     process.close_output()
     expect process.wait_for_exit(1m) == 141
   })
+}
+
+test "a club that can only tie is shown the group of rivals that stops it" with scenarios {
+  file = "[standings]\nOtters: 10\nHerons: 10\nRed Kites: 10\nVoles: 3\n[games]\n"
+    + "Otters vs Voles\nHerons vs Red Kites: 2\n"
+  expect_report("Otters", file, """
+    Otters: can still finish level at the top, but not first alone.
+    With 10 wins and 1 game left, the club's best total is 11.
+
+    Fewest wins needed, if the other results go the club's way:
+      To finish first alone     no number is enough
+      To finish at least level  1 of 1
+
+    Wins that make it certain, whatever the other results:
+      To finish first alone     no number is enough
+      To finish at least level  no number is enough
+
+    One way to finish level at the top, with 1 more win:
+      Games                Won by
+      Otters vs Voles      Otters (1)
+      Herons vs Red Kites  Herons (1), Red Kites (1)
+
+      Place  Team       Wins
+      1=     Otters       11
+      1=     Herons       11
+      1=     Red Kites    11
+      4      Voles         3
+
+    Why the club can't finish first alone:
+      Wins so far for Herons     10
+      Wins so far for Red Kites  10
+      Games left among them       2
+      Their total, at least      22
+
+      These 2 rivals must average at least 22 / 2 = 11.
+      So one of them reaches 11 wins, which matches the club's best total of 11.
+    """)
+}
+
+test "a club is shown both scenarios when a tie takes fewer wins" with scenarios {
+  file = "[standings]\nOtters: 10\nHerons: 10\n[games]\nOtters vs Herons: 4\n"
+  expect_report("Otters", file, """
+    Otters: can still finish first alone.
+    With 10 wins and 4 games left, the club's best total is 14.
+
+    Fewest wins needed, if the other results go the club's way:
+      To finish first alone     3 of 4
+      To finish at least level  2 of 4
+
+    Wins that make it certain, whatever the other results:
+      To finish first alone     3 of 4
+      To finish at least level  2 of 4
+
+    One way to finish first alone, with 3 more wins:
+      Games             Won by
+      Otters vs Herons  Otters (3), Herons (1)
+
+      Place  Team    Wins
+      1      Otters    13
+      2      Herons    11
+
+    One way to finish level at the top, with 2 more wins:
+      Games             Won by
+      Otters vs Herons  Otters (2), Herons (2)
+
+      Place  Team    Wins
+      1=     Otters    12
+      1=     Herons    12
+    """)
+}
+
+test "a club that's out is shown three rivals and their exact average" with scenarios {
+  file = "[standings]\nHerons: 15\nVoles: 13\nRed Kites: 14\nBadgers: 14\nOtters: 6\n[games]\n"
+    + "Herons vs Red Kites\nRed Kites vs Badgers\nBadgers vs Herons\nVoles vs Otters: 2\n"
+  expect_report("Voles", file, """
+    Voles: out of the race, and can't even finish level at the top.
+    With 13 wins and 2 games left, the club's best total is 15.
+
+    Fewest wins needed, if the other results go the club's way:
+      To finish first alone     no number is enough
+      To finish at least level  no number is enough
+
+    Why the club is out:
+      Wins so far for Herons     15
+      Wins so far for Red Kites  14
+      Wins so far for Badgers    14
+      Games left among them       3
+      Their total, at least      46
+
+      These 3 rivals must average at least 46 / 3 = 15 1/3.
+      So one of them reaches 16 wins, which beats the club's best total of 15.
+    """)
+}
+
+test "a trip can be the difference between first alone and level" with scenarios {
+  file = "[standings]\nOtters: 9\nHerons: 7\nRed Kites: 9\n[games]\nHerons vs Otters\n"
+  expect_report("Otters --trip Herons", file, """
+    Otters: the game against Herons can still matter.
+
+    Wins in the club's other games with which it can matter:
+      Fewest  0 of 0
+      Most    0 of 0
+
+    One way for it to matter:
+      No other games are left.
+
+    If the club wins, it finishes first alone:
+      Place  Team       Wins
+      1      Otters       10
+      2      Red Kites     9
+      3      Herons        7
+
+    If the club loses, it finishes level at the top:
+      Place  Team       Wins
+      1=     Otters        9
+      1=     Red Kites     9
+      3      Herons        8
+    """)
+}
+
+test "--brief says which finish it means wherever a tie makes a difference" with scenarios {
+  (file, gist) = each(
+    (
+      "[standings]\nOtters: 10\nHerons: 10\n[games]\nOtters vs Herons: 4\n",
+      "can still finish first alone. Fewest wins needed, if the other results go the club's way: "
+        + "3 of 4, or 2 of 4 to finish level",
+    ),
+    (
+      "[standings]\nOtters: 9\nHerons: 8\nRed Kites: 8\n[games]\nHerons vs Red Kites\n",
+      "sure to finish level at the top, but not first alone",
+    ),
+  )
+  expect_report("Otters --brief", file, "Otters: {gist}.")
 }
