@@ -18,6 +18,33 @@ import ./verdict { Plan, Verdict, is_fewest, is_possible, proves_impossible }
 // The fewest wins are never given without this, since alone they'd read as a guarantee.
 const with_help = "if the other results go the club's way"
 
+// What the ordinary report and the brief line both begin with. `answer` is the report's first line,
+// after the club's name.
+type Outlook { answer: Text, certain_alone: Size?, certain_level: Size? }
+
+fn Outlook.of(league: League, club: TeamId, verdict: Verdict) -> Outlook {
+  require club < league.teams.size
+  proved require verdict.is_right(league, club)
+  claim result.answer == true_answer(league, club)
+  claim is_certain(result.certain_alone, league, club, :alone)
+  claim is_certain(result.certain_level, league, club, :at_least_level)
+  claim result.is_sure_alone() == is_sure(league, club, :alone)
+  claim result.is_sure_level() == is_sure(league, club, :at_least_level)
+
+  certain_alone = certain_wins(league, club, :alone)
+  certain_level = certain_wins(league, club, :at_least_level)
+  answer = short_answer(verdict, certain_alone == 0, certain_level == 0)
+
+  // Otherwise a club could be both sure of a finish and out of the race.
+  proof results_exist(league)
+
+  Outlook { answer, certain_alone, certain_level }
+}
+
+fn Outlook.is_sure_alone(self) -> Bool { @certain_alone == 0 }
+
+fn Outlook.is_sure_level(self) -> Bool { @certain_level == 0 }
+
 fn short_answer(verdict: Verdict, is_sure_alone: Bool, is_sure_level: Bool) -> Str {
   match verdict {
     :out(_) => "out of the race, and can't even finish level at the top"

@@ -25,6 +25,16 @@ pub spec fn Verdict.is_right(self, league: League, club: TeamId) -> Bool {
   }
 }
 
+// The fewest of its games that the club has to win for the goal, or none if it's out of reach.
+pub fn Verdict.fewest_wins(self, goal: Goal) -> Size? {
+  match self {
+    :out(_) => none
+    :level_at_best(tie, _) => if goal == :at_least_level { tie.wins } else { none }
+    :alone(_, some(tie)) if goal == :at_least_level => tie.wins
+    :alone(plan, _) => plan.wins
+  }
+}
+
 pub fn decide(league: League, club: TeamId) -> Verdict {
   require club < league.teams.size
   claim result.is_right(league, club)

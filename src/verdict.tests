@@ -3,10 +3,10 @@ import ./model { Fewest }
 import ./samples { Few, SmallRace, league_of, tight_league }
 
 fn fewest(league: League, club: TeamId) -> Fewest {
-  match decide(league, club) {
-    :out(_) => Fewest { at_least_level: none, alone: none }
-    :level_at_best(tie, _) => Fewest { at_least_level: tie.wins, alone: none }
-    :alone(plan, tie) => Fewest { at_least_level: tie?.wins else plan.wins, alone: plan.wins }
+  verdict = decide(league, club)
+  Fewest {
+    at_least_level: verdict.fewest_wins(:at_least_level),
+    alone: verdict.fewest_wins(:alone),
   }
 }
 

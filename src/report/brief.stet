@@ -22,19 +22,15 @@ pub fn summarize(league: League, club: TeamId, verdict: Verdict) -> Text {
   }
 
   report = Report { league, club }
-  is_sure_alone = certain_wins(league, club, :alone) == 0
-  is_sure_level = certain_wins(league, club, :at_least_level) == 0
-  answer = short_answer(verdict, is_sure_alone, is_sure_level)
-  proof results_exist(league)
-  prove answer == true_answer(league, club)
-
+  outlook = Outlook.of(league, club, verdict)
+  answer = outlook.answer
   gist: Text = match verdict {
     :out(rivals) => "out of the race, with {counted(league.best_total(club), "win")} at best. "
       + report.why_out(rivals)
-    :level_at_best(_, _) if is_sure_level => answer
+    :level_at_best(_, _) if outlook.is_sure_level() => answer
     :level_at_best(tie, _) => "{answer}. Fewest wins needed, {with_help}: {report.needed(tie.wins)}"
-    :alone(_, _) if is_sure_alone => "sure to finish first"
-    :alone(plan, _) if is_sure_level =>
+    :alone(_, _) if outlook.is_sure_alone() => "sure to finish first"
+    :alone(plan, _) if outlook.is_sure_level() =>
       "{answer}. Fewest wins needed to finish alone, {with_help}: {report.needed(plan.wins)}"
     :alone(plan, some(tie)) =>
       "{answer}. Fewest wins needed, {with_help}: {report.needed(plan.wins)}, "

@@ -7,41 +7,25 @@ pub fn describe(league: League, club: TeamId, verdict: Verdict) -> Text {
   claim result.starts_with("{league.teams[club].name}: {true_answer(league, club)}.\n")
 
   report = Report { league, club }
-  certain_alone = certain_wins(league, club, :alone)
-  certain_level = certain_wins(league, club, :at_least_level)
-  answer = short_answer(verdict, certain_alone == 0, certain_level == 0)
+  outlook = Outlook.of(league, club, verdict)
+  var sections: List<Text> = [
+    report.headline(outlook.answer),
+    report.fewest_wins(verdict.fewest_wins(:alone), verdict.fewest_wins(:at_least_level)),
+  ]
 
-  // Otherwise a club could be both sure of a finish and out of the race.
-  proof results_exist(league)
-  prove answer == true_answer(league, club)
+  if verdict is not :out(_) {
+    sections.push(report.wins_for_certain(outlook.certain_alone, outlook.certain_level))
+  }
 
-  headline = report.headline(answer)
-  sections: List<Text> = match verdict {
-    :out(rivals) => [
-      headline,
-      report.fewest_wins(alone: none, at_least_level: none),
-      report.proof_against(:at_least_level, rivals),
-    ]
-    :level_at_best(tie, rivals) => [
-      headline,
-      report.fewest_wins(alone: none, at_least_level: tie.wins),
-      report.wins_for_certain(certain_alone, certain_level),
-      report.scenario("level at the top", tie),
-      report.proof_against(:alone, rivals),
-    ]
-    :alone(plan, some(tie)) => [
-      headline,
-      report.fewest_wins(alone: plan.wins, at_least_level: tie.wins),
-      report.wins_for_certain(certain_alone, certain_level),
-      report.scenario("first alone", plan),
-      report.scenario("level at the top", tie),
-    ]
-    :alone(plan, none) => [
-      headline,
-      report.fewest_wins(alone: plan.wins, at_least_level: plan.wins),
-      report.wins_for_certain(certain_alone, certain_level),
-      report.scenario("first alone", plan),
-    ]
+  if verdict is :alone(plan, _) { sections.push(report.scenario("first alone", plan)) }
+  if verdict is :level_at_best(tie, _) | :alone(_, some(tie)) {
+    sections.push(report.scenario("level at the top", tie))
+  }
+
+  match verdict {
+    :out(rivals) => sections.push(report.proof_against(:at_least_level, rivals))
+    :level_at_best(_, rivals) => sections.push(report.proof_against(:alone, rivals))
+    :alone(_, _) => {}
   }
 
   sections.join("\n")
