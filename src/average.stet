@@ -9,6 +9,8 @@ pub fn Average.of(total: Size, count: Size) -> Average {
   Average { whole: total / count, remainder: total % count, count }
 }
 
+pub fn Average.total(self) -> Size { @whole * @count + @remainder }
+
 // Wins are whole numbers, so some member of the group has at least this many.
 pub fn Average.rounded_up(self) -> Int {
   claim (result - 1) * @count < @whole * @count + @remainder <= result * @count

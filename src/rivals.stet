@@ -1,5 +1,6 @@
 // The arithmetic that rules a club out. Someone in a group of rivals has to win each game inside
 // the group, so its total has a floor, and at least one of its members reaches the average.
+import ./average { Average }
 import ./league { Goal, League, Series, TeamId }
 import ./scenario { Scenario, Target, wins_fit_in_games, wins_in_first }
 
@@ -68,6 +69,17 @@ pub spec fn Group.games_among(self, league: League) -> Int {
   })
 }
 
+// What the members are sure to have between them at the end of the season.
+pub fn Group.least_total(self, league: League) -> Int { @wins(league) + @shared_games(league) }
+
+pub fn Group.least_average(self, league: League) -> Average {
+  spec members = @members_below(@is_member.size)
+  spec total = members.sum(team => league.wins_of(team)) + @games_among(league)
+  claim result.count == members.size, result.whole * result.count + result.remainder == total
+
+  Average.of(@least_total(league), @members().size)
+}
+
 // Whether the members are sure to average more wins than the target allows a rival. They also get
 // their games against the club, apart from as many as the target lets it win.
 pub fn Group.rules_out(self, league: League, target: Target) -> Bool {
@@ -83,8 +95,8 @@ pub fn Group.rules_out(self, league: League, target: Target) -> Bool {
   // So a club that wins all of its games leaves none of these to the group.
   prove against_club <= league.games_to_play(target.club)
 
-  least_total = @wins(league) + @shared_games(league) + max(against_club - target.wins, 0)
-  is_too_many = least_total > @members().size * target.rival_limit(league)
+  total = @least_total(league) + max(against_club - target.wins, 0)
+  is_too_many = total > @members().size * target.rival_limit(league)
   prove every scenario: Scenario {
     if is_too_many { not scenario.reaches_within(league, target) }
   } by {
@@ -134,7 +146,7 @@ fn Group.fewest_leaders(self, league: League, limit: Int) -> Group {
 
 // Drops the member that adds the least, for as long as the rest must average more than `limit`.
 fn Group.without_spare_members(self, league: League, limit: Int) -> Group {
-  var excess = @wins(league) + @shared_games(league) - @members().size * limit
+  var excess = @least_total(league) - @members().size * limit
 
   // A member's share is how much the excess would fall without it.
   var shares = league.teams.map(team => team.wins - limit)

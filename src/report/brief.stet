@@ -26,7 +26,7 @@ pub fn summarize(league: League, club: TeamId, verdict: Verdict) -> Text {
   answer = outlook.answer
   gist: Text = match verdict {
     :out(rivals) => "out of the race, with {counted(league.best_total(club), "win")} at best. "
-      + report.why_out(rivals)
+      + report.brief_proof(rivals)
     :level_at_best(_, _) if outlook.is_sure_level() => answer
     :level_at_best(tie, _) => "{answer}. Fewest wins needed, {with_help}: {report.needed(tie.wins)}"
     :alone(_, _) if outlook.is_sure_alone() => "sure to finish first"
@@ -61,7 +61,8 @@ spec fn true_gist(league: League, club: TeamId, level: Int, alone: Size?) -> Str
   }
 }
 
-fn Report.why_out(self, rivals: Group) -> Text {
+// The proof that the club is out, as the second sentence of the brief line.
+fn Report.brief_proof(self, rivals: Group) -> Text {
   require @club < @league.teams.size
   proved require proves_impossible(rivals, @league, @club, :at_least_level)
 
@@ -78,7 +79,7 @@ fn Report.why_out(self, rivals: Group) -> Text {
     return "{leader} must finish with at least {rivals.wins(@league)}"
   }
 
-  average = Average.of(rivals.wins(@league) + rivals.shared_games(@league), names.size)
+  average = rivals.least_average(@league)
   listed = names.map(name => name_in_list(name))
   last = listed.size - 1
   "{listed[..last].join(", ")} and {listed[last]} must average at least {average.text()}"

@@ -23,8 +23,8 @@ pub fn describe(league: League, club: TeamId, verdict: Verdict) -> Text {
   }
 
   match verdict {
-    :out(rivals) => sections.push(report.proof_against(:at_least_level, rivals))
-    :level_at_best(_, rivals) => sections.push(report.proof_against(:alone, rivals))
+    :out(rivals) => sections.push(report.full_proof(:at_least_level, rivals))
+    :level_at_best(_, rivals) => sections.push(report.full_proof(:alone, rivals))
     :alone(_, _) => {}
   }
 

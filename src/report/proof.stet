@@ -1,7 +1,7 @@
 // The arithmetic that rules out a finish, as the ordinary report and the trip's both show it.
 part of report
 
-fn Report.proof_against(self, goal: Goal, rivals: Group) -> Text {
+fn Report.full_proof(self, goal: Goal, rivals: Group) -> Text {
   require @club < @league.teams.size
   proved require proves_impossible(rivals, @league, @club, goal)
   proved require goal == :at_least_level or is_possible(@league, @club, :at_least_level)
@@ -15,13 +15,13 @@ fn Report.proof_against(self, goal: Goal, rivals: Group) -> Text {
   }
 
   members = rivals.members()
-  total = rivals.wins(@league) + rivals.shared_games(@league)
-  average = Average.of(total, members.size)
+  average = rivals.least_average(@league)
   conclusion = @conclusion(rivals, average.rounded_up(), comparison)
   if members is [leader] {
     return "{title}:\n  One rival, {@name(leader)}, already has {conclusion}"
   }
 
+  total = average.total()
   "{title}:\n{indented_table(@sum_rows(rivals, total), [:left, :right])}\n"
     + "  These {members.size} rivals must average at least {division(total, members.size, average)}.\n"
     + "  So one of them reaches {conclusion}"

@@ -22,7 +22,7 @@ pub fn describe_trip(league: League, trip: Trip, stakes: Stakes) -> Text {
         lost.ending("loses", example),
       ]
     }
-    :out(rivals) => [headline, report.proof_against(:at_least_level, rivals)]
+    :out(rivals) => [headline, report.full_proof(:at_least_level, rivals)]
     :already_first => [headline, report.proof_of_first_place()]
   }
 
