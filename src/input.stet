@@ -6,8 +6,9 @@
 //
 //   [games]
 //   Otters vs Red Kites: 3
-import unicode
-import ./characters { is_control, is_invisible, visible, without_direction_marks }
+import ./characters {
+  has_control, looks_like_several_lines, name_key, tidy_line, visible, without_direction_marks,
+}
 import ./league { League, Series, Team, TeamId, max_games }
 
 pub data BadLine { number: Int, problem: Problem }
@@ -183,7 +184,7 @@ fn Reader.read_line(edit self, bytes: [u8]) {
   line = tidy_line(text)
   if @section is not none and could_be_entry_or_comment(line) { fail Problem.entry_or_comment }
   if line.is_empty() or line.starts_with("#") { return }
-  if line.chars.any(char => is_control(char)) { fail Problem.control_character }
+  if has_control(line) { fail Problem.control_character }
 
   if heading(line) is some(section) {
     match section {
@@ -232,12 +233,6 @@ fn Reader.id_of(self, name: Str) -> TeamId {
   @ids_by_key.get(name_key(name)) else fail Problem.unknown_team(name)
 }
 
-// An editor or a terminal may start a new line at any of these, and so show a different league.
-fn looks_like_several_lines(text: Str) -> Bool {
-  unicode.trim(text).chars
-    .any(char => char is '\u{b}' | '\u{c}' | '\r' | '\u{85}' | '\u{2028}' | '\u{2029}')
-}
-
 // Skipping a line such as "#1 Fans: 5" or "#41 Otters vs Herons" could change the verdict.
 fn could_be_entry_or_comment(line: Str) -> Bool {
   (first_word, _) = line.cut(' ')
@@ -249,7 +244,8 @@ fn heading(line: Str) -> Section? {
   Section.from_name(name.trim().lower_ascii())
 }
 
-// Splits the text into names at each word that is "vs" or "vs.", in either case.
+// Splits the text into names at each word that is "vs" or "vs.", in either case. The names come
+// without their direction marks, so no team or message is ever printed with one.
 fn sides(text: Str) -> List<Text> {
   var names: List<Text> = [""]
   for word in without_direction_marks(text).words() {
@@ -269,21 +265,4 @@ fn parse_count(text: Str) -> u32 {
   digits = text.trim()
   number = digits.to_u64() else fail Problem.bad_count(digits)
   u32.of(number) else fail Problem.bad_count(digits)
-}
-
-fn name_key(name: Str) -> Text { unicode.name_key(tidy_spaces(visible(name))) }
-
-fn tidy_line(text: Str) -> Text {
-  tidy_spaces(unicode.trim_where(text, char => char.is_space() or is_invisible(char)))
-}
-
-// Leaves one plain space between words. A table that's pasted from the web has tabs and no-break
-// spaces.
-fn tidy_spaces(text: Str) -> Text {
-  var plain = ""
-  for char in text.chars {
-    plain.push_char(if char.is_space() { ' ' } else { char })
-  }
-
-  plain.words().list().join(" ")
 }

@@ -1,3 +1,4 @@
+import unicode
 import ./samples { SmallRace, league_of }
 
 test "a league that's written out reads back the same" (race: SmallRace) {
