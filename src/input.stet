@@ -20,7 +20,7 @@ pub type Problem =
   | second_standings
   | expected_team
   | expected_game
-  | entry_or_comment
+  | hash_without_space
   | game_in_standings
   | bad_count(Text)
   | repeated_team(Text)
@@ -36,7 +36,7 @@ pub fn Problem.message(self) -> Text {
     :second_standings => "there's already a [standings] heading, and a file holds one league"
     :expected_team => `expected a team and its wins, as in "Otters: 12"`
     :expected_game => `expected a game, as in "Otters vs Herons" or "Otters vs Herons: 3"`
-    :entry_or_comment =>
+    :hash_without_space =>
       "a team or a game can't begin with #, and a comment here needs a space after it"
     :game_in_standings => "games go under the heading [games]"
     :bad_count(text) =>
@@ -61,24 +61,18 @@ pub fn Omission.message(self) -> Text {
 
 // Only this heading tells a finished season from one whose games were left out or misplaced.
 pub spec fn has_games_heading(bytes: [u8]) -> Bool {
-  lines_of(bytes).any(line => is_games_heading(line))
+  lines_of(bytes).any(line => heading_in(line) == :games)
 }
 
 spec fn lines_of(bytes: [u8]) -> [[u8]] {
   (bytes.strip_prefix(byte_order_mark) else bytes).split('\n').remaining()
 }
 
-spec fn is_games_heading(line: [u8]) -> Bool {
-  line.utf8() is some(text) and heading(tidy_line(text)) == :games
-}
+spec fn heading_in(line: [u8]) -> Section? { heading(tidy_line(try line.utf8())) }
 
 // Each of these headings begins a league.
 pub spec fn standings_heading_count(bytes: [u8]) -> Int {
-  lines_of(bytes).count(line => is_standings_heading(line))
-}
-
-spec fn is_standings_heading(line: [u8]) -> Bool {
-  line.utf8() is some(text) and heading(tidy_line(text)) == :standings
+  lines_of(bytes).count(line => heading_in(line) == :standings)
 }
 
 // How many of the lines have to give a team or a series: all those below the first heading that
@@ -86,15 +80,12 @@ spec fn is_standings_heading(line: [u8]) -> Bool {
 spec fn entry_count(lines: [[u8]], is_below_heading: Bool) -> Int {
   line = lines.first() else return 0
   (if is_below_heading and is_entry(line) { 1 } else { 0 })
-    + entry_count(lines[1..], is_below_heading or is_heading(line))
-}
-
-spec fn is_heading(line: [u8]) -> Bool {
-  line.utf8() is some(text) and heading(tidy_line(text)) is not none
+    + entry_count(lines[1..], is_below_heading or heading_in(line) is not none)
 }
 
 spec fn is_entry(line: [u8]) -> Bool {
-  not is_heading(line) and not (line.utf8() is some(text) and is_blank_or_comment(tidy_line(text)))
+  heading_in(line) is none
+    and not (line.utf8() is some(text) and is_blank_or_comment(tidy_line(text)))
 }
 
 // A comment is a run of # that ends the line, or is followed by a space.
@@ -118,21 +109,22 @@ pub fn parse(bytes: [u8]) -> League {
   var reader = Reader {}, number = 0
   for line in (bytes.strip_prefix(byte_order_mark) else bytes).split('\n') {
     invariant has_games_heading(bytes)
-      == (reader.saw_games_heading or _rest.remaining().any(later => is_games_heading(later)))
+      == (reader.headings.has(:games)
+        or _rest.remaining().any(later => heading_in(later) == :games))
     invariant standings_heading_count(bytes)
-      == (if reader.saw_standings_heading { 1 } else { 0 })
-        + _rest.remaining().count(later => is_standings_heading(later))
+      == (if reader.headings.has(:standings) { 1 } else { 0 })
+        + _rest.remaining().count(later => heading_in(later) == :standings)
     invariant entry_count(lines_of(bytes), false)
       == reader.teams.size
         + reader.schedule.size
-        + entry_count(_rest.remaining(), reader.section is not none)
+        + entry_count(_rest.remaining(), reader.is_below_heading())
 
     number += 1
     reader.read_line(line) catch problem { fail BadLine { number, problem } }
   }
 
   if reader.teams.is_empty() { fail Omission.no_teams }
-  if not reader.saw_games_heading { fail Omission.no_games_heading }
+  if not reader.headings.has(:games) { fail Omission.no_games_heading }
 
   League { teams: take reader.teams, schedule: take reader.schedule }
 }
@@ -148,9 +140,7 @@ const byte_order_mark = "\u{feff}"
 type Section = standings | games
 
 type Reader {
-  section: Section? = none,
-  saw_standings_heading: Bool = false,
-  saw_games_heading: Bool = false,
+  headings: List<Section> = [],  // The last of these is the section that's being read.
   teams: List<Team> = [],
   ids_by_key: Map<Text, TeamId> = Map(),
   schedule: List<Series> = [],
@@ -160,47 +150,39 @@ type Reader {
   claim every series in @schedule { series.home < @teams.size and series.away < @teams.size }
   claim @game_count == @schedule.sum(series => series.games), @game_count <= max_games
 
+fn Reader.is_below_heading(self) -> Bool { not @headings.is_empty() }
+
 fn Reader.read_line(edit self, bytes: [u8]) {
   claim if succeeds {
-    @saw_games_heading == (old @saw_games_heading or is_games_heading(bytes))
-      and @saw_standings_heading == (old @saw_standings_heading or is_standings_heading(bytes))
-      and not (old @saw_standings_heading and is_standings_heading(bytes))
+    @headings
+      == if heading_in(bytes) is some(section) { old @headings + [section] } else { old @headings }
   }
 
   claim if succeeds {
-    (@section is not none) == (old @section is not none or is_heading(bytes))
+    not ((old @headings).has(:standings) and heading_in(bytes) == :standings)
   }
 
   claim if succeeds {
     @teams.size + @schedule.size
       == old @teams.size
         + old @schedule.size
-        + if old @section is not none and is_entry(bytes) { 1 } else { 0 }
+        + if (old self).is_below_heading() and is_entry(bytes) { 1 } else { 0 }
   }
 
-  text = bytes.utf8() else fail Problem.not_utf8
-  if looks_like_several_lines(text) { fail Problem.control_character }
-
-  line = tidy_line(text)
-  if @section is not none and could_be_entry_or_comment(line) { fail Problem.entry_or_comment }
-  if line.is_empty() or line.starts_with("#") { return }
-  if has_control(line) { fail Problem.control_character }
-
-  if heading(line) is some(section) {
-    match section {
-      :standings if @saw_standings_heading => fail Problem.second_standings
-      :standings => @saw_standings_heading = true
-      :games => @saw_games_heading = true
+  line = decode(bytes)
+  match kind_of(line, @is_below_heading()) {
+    :blank | :comment => {}
+    :heading(section) => @add_heading(section)
+    :entry => match @headings.last() else fail Problem.expected_heading {
+      :standings => @add_team(line)
+      :games => @add_series(line)
     }
-
-    @section = section
-    return
   }
+}
 
-  match @section else fail Problem.expected_heading {
-    :standings => @add_team(line)
-    :games => @add_series(line)
-  }
+fn Reader.add_heading(edit self, section: Section) {
+  if section == :standings and @headings.has(:standings) { fail Problem.second_standings }
+  @headings.push(section)
 }
 
 fn Reader.add_team(edit self, line: Str) {
@@ -233,10 +215,33 @@ fn Reader.id_of(self, name: Str) -> TeamId {
   @ids_by_key.get(name_key(name)) else fail Problem.unknown_team(name)
 }
 
-// Skipping a line such as "#1 Fans: 5" or "#41 Otters vs Herons" could change the verdict.
-fn could_be_entry_or_comment(line: Str) -> Bool {
+// Returns the line's text, tidied.
+fn decode(bytes: [u8]) -> Text {
+  text = bytes.utf8() else fail Problem.not_utf8
+  if looks_like_several_lines(text) { fail Problem.control_character }
+  tidy_line(text)
+}
+
+// An entry is a team or a game, whichever the heading above it calls for.
+type LineKind = blank | comment | heading(Section) | entry
+
+fn kind_of(line: Str, is_below_heading: Bool) -> LineKind {
+  if line.is_empty() { return :blank }
+  if is_comment(line, is_below_heading) { return :comment }
+  if has_control(line) { fail Problem.control_character }
+  if heading(line) is some(section) { :heading(section) } else { :entry }
+}
+
+// Below a heading, the run of # has to be a word by itself, and the line is refused if it isn't.
+// Skipping one such as "#1 Fans: 5" or "#41 Otters vs Herons" could change the verdict.
+fn is_comment(line: Str, is_below_heading: Bool) -> Bool {
+  if not line.starts_with("#") { return false }
   (first_word, _) = line.cut(' ')
-  line.starts_with("#") and first_word.bytes.any(byte => byte != '#')
+  if is_below_heading and first_word.bytes.any(byte => byte != '#') {
+    fail Problem.hash_without_space
+  }
+
+  true
 }
 
 fn heading(line: Str) -> Section? {

@@ -149,7 +149,7 @@ test "no invisible character makes a mistake pass for a team" {
 }
 
 test "a rival whose name begins with # isn't taken for a comment" {
-  expect_problem("[standings]\nOtters: 1\n#1 Fans: 5", 3, :entry_or_comment)
+  expect_problem("[standings]\nOtters: 1\n#1 Fans: 5", 3, :hash_without_space)
 }
 
 test "a comment needs a space after its # only below the first heading" {
@@ -185,7 +185,7 @@ test "below any heading, a line is skipped just when a space or its end follows 
           if gap == " 41 " or gap == "\t" {
             expect parse(text) == league_of([1, 2], [])
           } else {
-            expect_problem(text, start.count("\n") + 1, :entry_or_comment)
+            expect_problem(text, start.count("\n") + 1, :hash_without_space)
           }
         }
       }
