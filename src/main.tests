@@ -12,6 +12,39 @@ fn with_tool(scene: fn()) {
   scenarios.run(main, autostart: false, files: [("river", river.utf8_lossy())], scene)
 }
 
+// The file is on standard input, unless it's given a name to be saved under.
+fn expect_result(arguments: Str, file: [u8], saved_as: Str?, expected: CommandResult) {
+  with_tool(() => {
+    if saved_as is some(name) {
+      write_file(name, file)
+      expect run_command(arguments) == expected
+    } else {
+      expect run_command(arguments, input: file) == expected
+    }
+  })
+}
+
+fn expect_report(arguments: Str, file: [u8], printed: Str, saved_as: Str? = none) {
+  expect_result(arguments, file, saved_as, CommandResult { stdout: "{printed}\n" })
+}
+
+fn expect_refusal(
+  arguments: Str,
+  file: [u8],
+  message: Str,
+  saved_as: Str? = none,
+  exit_code: u8 = 1,
+) {
+  expect_result(arguments, file, saved_as, CommandResult { exit_code, stderr: "race: {message}\n" })
+}
+
+fn expect_wrong_command_line(arguments: Str, hint: Str) {
+  with_tool(() => {
+    ran = run_command(arguments)
+    expect ran.exit_code == 2 and ran.stdout == "" and ran.stderr.contains(hint)
+  })
+}
+
 test "each verdict is an answer, and exits with 0" with scenarios {
   (team, headline) = each(
     ("otters", "Otters: can still finish first alone."),
@@ -113,9 +146,7 @@ test "the README's examples are all that the command prints" with scenarios {
     shown.add("{line.trim_prefix("    ")}\n")
   }
 
-  with_tool(() => {
-    expect run_command("{club} river{options}") == CommandResult { stdout: "{shown.trim_end()}\n" }
-  })
+  expect_report("{club} river{options}", "", shown.trim_end())
 }
 
 test "the league can come from standard input" with scenarios {
@@ -125,21 +156,26 @@ test "the league can come from standard input" with scenarios {
   })
 }
 
-fn refusal(exit_code: u8, message: Str) -> CommandResult {
-  CommandResult { exit_code, stderr: "race: {message}\n" }
+test "a mistake is named, and no verdict is given" with scenarios {
+  (arguments, file, message) = each(
+    (
+      "Moles river",
+      "",
+      `"Moles" isn't one of the teams: Herons, Red Kites, Otters, Badgers, Voles`,
+    ),
+    ("A", "", "there are no teams in the standings"),
+    ("A", "[standings]\nA: 1\n[games]\nA vs B", `line 4: "B" isn't in the standings above`),
+  )
+  expect_refusal(arguments, file, message)
 }
 
-test "a mistake is named, and no verdict is given" with scenarios {
-  with_tool(() => {
-    expect run_command("Moles river")
-      == refusal(1, `"Moles" isn't one of the teams: Herons, Red Kites, Otters, Badgers, Voles`)
-    expect run_command("A", input: "") == refusal(1, "there are no teams in the standings")
-    expect run_command("A", input: "[standings]\nA: 1\n[games]\nA vs B")
-      == refusal(1, `line 4: "B" isn't in the standings above`)
-    expect run_command("A missing") == refusal(2, `"missing": no such file or folder`)
-    expect run_command("Otters missing.txt") == refusal(2, `"missing.txt": no such file or folder`)
-    expect run_command("").exit_code == 2
-  })
+test "a file that's missing is named, and exits with 2" with scenarios {
+  (club, name) = each(("A", "missing"), ("Otters", "missing.txt"))
+  expect_refusal("{club} {name}", "", "\"{name}\": no such file or folder", exit_code: 2)
+}
+
+test "no club is a wrong command line" with scenarios {
+  expect_wrong_command_line("", hint: "TEAM")
 }
 
 const needs_space = "a team or a game can't begin with #, and a comment here needs a space after it"
@@ -159,9 +195,7 @@ test "each kind of bad line has its own message" with scenarios {
     ("[games]\nA vs B\nB vs A: 4294967295", "there are more than 4,294,967,295 games left"),
   )
   file = "# Skipped lines count too.\n\n[standings]\nA: 1\nB: 2\n{line}"
-  with_tool(() => {
-    expect run_command("A", input: file) == refusal(1, "line {file.lines().size}: {message}")
-  })
+  expect_refusal("A", file, "line {file.lines().size}: {message}")
 }
 
 const two_teams = "[standings]\nOtters: 12\nHerons: 13\n[games]\n"
@@ -173,9 +207,7 @@ test "a game or a team with a number in front isn't skipped as a comment" with s
     ("Otters --brief", "[standings]\n#1 Herons 14\nOtters: 12\n[games]\n", 2),
     ("Otters", "[standings]\n#East\nOtters: 12\n[games]\n", 2),
   )
-  with_tool(() => {
-    expect run_command(arguments, input: file) == refusal(1, "line {number}: {needs_space}")
-  })
+  expect_refusal(arguments, file, "line {number}: {needs_space}")
 }
 
 const one_league = "there's already a [standings] heading, and a file holds one league"
@@ -183,17 +215,12 @@ const one_league = "there's already a [standings] heading, and a file holds one 
 test "a second league in the file doesn't put the club out of its own" with scenarios {
   file =
     two_teams + "Otters vs Herons: 2\n{each("[standings]", "[ Standings ]")}\nMoles: 15\n[games]\n"
-  with_tool(() => {
-    expect run_command("Otters", input: file) == refusal(1, "line 6: {one_league}")
-  })
+  expect_refusal("Otters", file, "line 6: {one_league}")
 }
 
 test "a file that isn't a league is refused at its first line" with scenarios {
-  with_tool(() => {
-    expect run_command("A", input: [0xff, 0xfe]) == refusal(1, "line 1: the line isn't UTF-8")
-    expect run_command("A", input: "Team,Wins")
-      == refusal(1, "line 1: expected the heading [standings] or [games]")
-  })
+  expect_refusal("A", [0xff, 0xfe], "line 1: the line isn't UTF-8")
+  expect_refusal("A", "Team,Wins", "line 1: expected the heading [standings] or [games]")
 }
 
 const missing_heading = "the heading [games] is missing: "
@@ -201,16 +228,12 @@ const missing_heading = "the heading [games] is missing: "
 
 test "a forgotten [games] heading doesn't put a live club out of the race" with scenarios {
   file = "[standings]\nOtters: 12\nHerons: 14\n\nOtters v Herons: 3\n"
-  with_tool(() => {
-    expect run_command("Otters", input: file) == refusal(1, missing_heading)
-  })
+  expect_refusal("Otters", file, missing_heading)
 }
 
 test "a final table is refused, even with the heading in a comment" with scenarios {
-  with_tool(() => {
-    write_file("final.txt", "[standings]\nOtters: 12\nHerons: 14\n{each("", "# [games]\n")}")
-    expect run_command("Herons final.txt") == refusal(1, missing_heading)
-  })
+  file = "[standings]\nOtters: 12\nHerons: 14\n{each("", "# [games]\n")}"
+  expect_refusal("Herons final.txt", file, missing_heading, saved_as: "final.txt")
 }
 
 test "a bad line is reported first, then no teams, the heading, and the club" with scenarios {
@@ -224,14 +247,12 @@ test "a bad line is reported first, then no teams, the heading, and the club" wi
     ("[standings]\nOtters: 12\nHerons: 14\n", missing_heading),
     ("[standings]\nHerons: 14\n[games]\n", `"Voles" isn't one of the teams: Herons`),
   )
-  with_tool(() => {
-    expect run_command("Voles", input: file) == refusal(1, message)
-  })
+  expect_refusal("Voles", file, message)
 }
 
 test "with the heading, a name in the standings that looks like a game is a team" with scenarios {
   file = "[standings]\nOtters: 4\nHenry V School: 3\n[ Games ]\n"
-  printed = """
+  expect_report("Otters", file, """
     Otters: sure to finish first alone.
     With 4 wins and 0 games left, the club's best total is 4.
 
@@ -249,15 +270,12 @@ test "with the heading, a name in the standings that looks like a game is a team
       Place  Team            Wins
       1      Otters             4
       2      Henry V School     3
-    """
-  with_tool(() => {
-    expect run_command("Otters", input: file) == CommandResult { stdout: "{printed}\n" }
-  })
+    """)
 }
 
 test "a finished season's empty heading can come before the standings" with scenarios {
   file = "[games]\n[standings]\nOtters: 12\nHerons: 14\n"
-  printed = """
+  expect_report("Otters", file, """
     Otters: out of the race, and can't even finish level at the top.
     With 12 wins and 0 games left, the club's best total is 12.
 
@@ -267,16 +285,7 @@ test "a finished season's empty heading can come before the standings" with scen
 
     Why the club is out:
       One rival, Herons, already has 14 wins, which beats the club's best total of 12.
-    """
-  with_tool(() => {
-    expect run_command("Otters", input: file) == CommandResult { stdout: "{printed}\n" }
-  })
-}
-
-fn expect_report(arguments: Str, file: Str, printed: Str) {
-  with_tool(() => {
-    expect run_command(arguments, input: file) == CommandResult { stdout: "{printed}\n" }
-  })
+    """)
 }
 
 test "a club that needs no wins to hope is told how many it needs to be certain" with scenarios {
@@ -419,7 +428,7 @@ test "a trip can be one of billions of games" with scenarios {
 }
 
 test "a trip can't matter to a club that's out" with scenarios {
-  expect_report("Voles --trip Otters", river.utf8_lossy(), """
+  expect_report("Voles --trip Otters", river, """
     Voles: the game against Otters can't matter.
 
     Why the club is out:
@@ -442,11 +451,7 @@ test "a trip can't matter to a club that's sure to finish first alone" with scen
     Why the club is sure to finish first alone:
       The club already has 14 wins, and no rival's best total is more than 13.
     """
-  with_tool(() => {
-    write_file("league.txt", file)
-    expect run_command("Otters league.txt --trip 'Red Kites'")
-      == CommandResult { stdout: "{printed}\n" }
-  })
+  expect_report("Otters league.txt --trip 'Red Kites'", file, printed, saved_as: "league.txt")
 }
 
 test "a trip needs a game between two of the teams, even if the club is out" with scenarios {
@@ -460,17 +465,12 @@ test "a trip needs a game between two of the teams, even if the club is out" wit
     ("Otters --trip ''", `"" isn't one of the teams: Otters, Herons, Red Kites`),
     ("Voles --trip Moles", `"Voles" isn't one of the teams: Otters, Herons, Red Kites`),
   )
-  with_tool(() => {
-    expect run_command(arguments, input: file) == refusal(1, message)
-    expect run_command(arguments, input: "[standings]\nA: 1") == refusal(1, missing_heading)
-  })
+  expect_refusal(arguments, file, message)
+  expect_refusal(arguments, "[standings]\nA: 1", missing_heading)
 }
 
 test "--trip with no name is a wrong command line" with scenarios {
-  with_tool(() => {
-    ran = run_command("Otters river --trip")
-    expect ran.exit_code == 2 and ran.stdout == "" and ran.stderr.contains("--trip")
-  })
+  expect_wrong_command_line("Otters river --trip", hint: "--trip")
 }
 
 const four_meetings = "[standings]\nOtters: 10\nHerons: 11\nRed Kites: 4\nVoles: 3\n[games]\n"
@@ -598,10 +598,7 @@ test "a mistake is refused in the same way with --brief" with scenarios {
 }
 
 test "--brief isn't taken for the opponent's name" with scenarios {
-  with_tool(() => {
-    ran = run_command("Otters river --trip --brief")
-    expect ran.exit_code == 2 and ran.stdout == "" and ran.stderr.contains("--trip needs a value")
-  })
+  expect_wrong_command_line("Otters river --trip --brief", hint: "--trip needs a value")
 }
 
 // An entry is a team or a game, to suit the heading above it.
@@ -682,20 +679,9 @@ test "a file gets a true answer just if it has one [standings] heading, and [gam
   }
 }
 
-test "the help shows how to write a league" with scenarios {
-  with_tool(() => {
-    expect run_command("--help").stdout.contains("[standings]\n")
-  })
-}
-
-test "the help explains the wins that are certain, and the trip" with scenarios {
-  with_tool(() => {
-    expect run_command("--help").stdout.contains(each("certain", "--trip OPPONENT", "matter"))
-  })
-}
-
-test "the help mentions --brief" with scenarios {
-  with_tool(() => { expect run_command("--help").stdout.contains("--brief") })
+test "the help explains the file, the wins that are certain, the trip and --brief" with scenarios {
+  words = each("[standings]\n", "certain", "--trip OPPONENT", "matter", "--brief")
+  with_tool(() => { expect run_command("--help").stdout.contains(words) })
 }
 
 test "a reader that goes away ends the tool with 141" with scenarios {
