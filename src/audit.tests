@@ -14,7 +14,11 @@ pub fn read_back(league: League, club: Size, report: Str) -> Fewest {
   fan.check_certain(certain.at_least_level, lead: 0)
   fan.check_certain(certain.alone, lead: 1)
 
-  var next = if fewest.at_least_level is none { 2 } else { 3 }
+  // Only a club that's out has its proof in place of the certain wins.
+  is_out = fewest.at_least_level is none
+  expect blocks[2].starts_with("Why the club is out:") == is_out
+
+  var next = if is_out { 2 } else { 3 }
   if fewest.alone is some(wins) {
     totals = fan.replay(blocks[next], "first alone", wins)
     expect totals.count(total => total >= totals[club]) == 1
@@ -31,7 +35,7 @@ pub fn read_back(league: League, club: Size, report: Str) -> Fewest {
   }
 
   if fewest.alone is none {
-    fan.check_proof(blocks[next..], is_out: fewest.at_least_level is none)
+    fan.check_proof(blocks[next..], is_out)
   } else {
     expect blocks.size == next
   }

@@ -114,76 +114,6 @@ test "a finished season has a final table and no results" {
   expect report_on(league_of([2, 1], [])).contains("0 more wins:\n  No games are left.\n\n  Place")
 }
 
-fn number_in(word: Str) -> Int {
-  word.trim_chars(ascii_set("T(),.")).to_int() else panic("not a number")
-}
-
-// Adds the printed results to the standings, as a doubting fan would.
-fn replay(league: League, results: [Str]) -> List<Int> {
-  var totals = league.teams.map(team => Int(team.wins))
-  to_play = league.schedule.filter(series => series.games > 0)
-  expect results.size == to_play.size
-  for i, series in to_play {
-    words = results[i].words().list()
-    expect (number_in(words[0]), number_in(words[2])) == (series.home, series.away)
-    winners = words[3..].chunks(2).map(pair => (number_in(pair[0]), number_in(pair[1])))
-    expect winners.sum(((_, wins)) => wins) == series.games
-    for (team, wins) in winners {
-      expect team == series.home or team == series.away
-      totals[team] += wins
-    }
-  }
-
-  totals
-}
-
-test "every printed scenario adds up to the finish that it names" (race: SmallRace) {
-  (league, club) = (race.league(), race.club())
-  fewest = model.fewest_wins(league, club)
-  report = report_on(league, club)
-  expect report.contains("One way to finish first alone") == (fewest.alone is not none)
-  expect report.contains("One way to finish level") == (fewest.at_least_level != fewest.alone)
-
-  blocks = report.split_text("\n\n").list()
-  for i, block in blocks {
-    if not block.starts_with("One way") { continue }
-    is_alone = block.contains("alone")
-    totals = replay(league, block.lines()[2..])
-    expect totals.max() == totals[club]
-    expect (totals.count(total => total == totals[club]) == 1) == is_alone
-    expect totals[club] - league.teams[club].wins
-      == if is_alone { fewest.alone } else { fewest.at_least_level }
-
-    rows = blocks[i + 1].lines()
-    expect rows.size == totals.size + 1
-    for row in rows[1..] {
-      expect row.words().list() is [_, team, wins] and totals[number_in(team)] == number_in(wins)
-    }
-  }
-}
-
-test "every printed proof holds for the rivals that it names" (race: SmallRace) {
-  (league, club) = (race.league(), race.club())
-  fewest = model.fewest_wins(league, club)
-  report = report_on(league, club)
-  (_, after_why) = report.cut_text("Why the club ")
-  expect (after_why is none) == (fewest.alone is not none)
-  argument = after_why else return
-  is_out = argument.starts_with("is out")
-  expect is_out == (fewest.at_least_level is none)
-
-  named =
-    List.filled_by(league.teams.size, team => team).filter(team => argument.contains("T{team}"))
-  inside = league.schedule.filter(series => named.has(series.home) and named.has(series.away))
-  total = named.sum(team => Int(league.teams[team].wins)) + inside.sum(series => Int(series.games))
-  expect not named.has(club)
-  expect argument.contains(
-    if named.size == 1 { "has {total} win" } else { "least {total} / {named.size} =" }
-  )
-  reached = total.ceil_div(named.size)
-  expect if is_out { reached > league.best_total(club) } else { reached == league.best_total(club) }
-}
-
 fn expect_true_report(league: League, club: TeamId) {
   report = report_on(league, club)
   expect audit.read_back(league, club, report) == model.fewest_wins(league, club)
