@@ -1,6 +1,6 @@
 import ./audit
 import ./model
-import ./samples { Few, SmallRace, league_of, tight_league }
+import ./samples { Few, SmallRace, league_of, leagues_of_three, tight_league }
 import ./verdict { decide }
 
 fn report_on(league: League, club: TeamId = 0) -> Text {
@@ -127,14 +127,7 @@ test "every line of a report is true" (race: SmallRace) {
 
 // Generated races seldom need a group of rivals, and these leagues have every kind of report.
 test "every line is true in each league of three with up to two wins each and three games a pair" {
-  pairs = [(0, 1), (1, 2), (2, 0)]
-  for standings in 0..27 {
-    wins = List.filled_by(3, team => standings / 3.pow(team) % 3)
-    for games in 0..64 {
-      schedule = List.filled_by(3, i => (pairs[i].0, pairs[i].1, games / 4.pow(i) % 4))
-      expect_true_report(league_of(wins, schedule), club: 1)
-    }
-  }
+  for league in leagues_of_three() { expect_true_report(league, club: 1) }
 }
 
 test "a full-sized league gets a verdict, and every line of its report adds up" (seed: u32) {
@@ -300,14 +293,7 @@ test "every line of a trip's report is true" (race: SmallRace) {
 
 test "every line about a trip is true in each league of three with up to three games a pair" {
   set_time_limit(120s)
-  pairs = [(0, 1), (1, 2), (2, 0)]
-  for standings in 0..27 {
-    wins = List.filled_by(3, team => standings / 3.pow(team) % 3)
-    for games in 0..64 {
-      schedule = List.filled_by(3, i => (pairs[i].0, pairs[i].1, games / 4.pow(i) % 4))
-      expect_true_trip_reports(league_of(wins, schedule), club: 1)
-    }
-  }
+  for league in leagues_of_three() { expect_true_trip_reports(league, club: 1) }
 }
 
 // The club is seldom safe in a tight league, so it gets a head start of up to what makes it so.

@@ -10,6 +10,43 @@ pub fn league_of(wins: [Int], schedule: [(Int, Int, Int)]) -> League {
   }
 }
 
+// Every league of three, with up to two wins each and up to three games for each pair.
+pub fn leagues_of_three() -> List<League> {
+  every_league(3, pairs: [(0, 1), (1, 2), (2, 0)], most_games: 3, extra: [])
+}
+
+// Every league of four, with up to two wins each and up to one game for each pair. Each one's
+// schedule ends with the `extra` series.
+pub fn leagues_of_four(extra: [(Int, Int, Int)] = []) -> List<League> {
+  every_league(4, pairs: [(0, 1), (2, 0), (0, 3), (1, 2), (3, 1), (2, 3)], most_games: 1, extra)
+}
+
+fn every_league(
+  team_count: Size,
+  pairs: [(Int, Int)],
+  most_games: Size,
+  extra: [(Int, Int, Int)],
+) -> List<League> {
+  var leagues = List<League>()
+  for wins in every_list(team_count, most: 2) {
+    for games in every_list(pairs.size, most: most_games) {
+      schedule = List.filled_by(pairs.size, i => (pairs[i].0, pairs[i].1, games[i]))
+      leagues.push(league_of(wins, schedule + extra))
+    }
+  }
+
+  leagues
+}
+
+// Every list of that many numbers from 0 to `most`.
+fn every_list(size: Size, most: Size) -> List<List<Int>> {
+  base = most + 1
+  List.filled_by(base.pow(size), digits => List.filled_by(size, i => digits / base.pow(i) % base))
+}
+
+expect every_list(2, most: 1) == [[0, 0], [1, 0], [0, 1], [1, 1]]
+expect leagues_of_three().size == 27 * 64 and leagues_of_four().size == 81 * 64
+
 pub type Few = Int where 0 <= it <= 4
 
 // A close race of up to five teams, which is small enough to try every set of results.

@@ -1,6 +1,6 @@
 import ./league { max_games }
 import ./model { Window }
-import ./samples { SmallRace, league_of }
+import ./samples { SmallRace, league_of, leagues_of_four }
 
 test "the game comes from the pair's last series that has any left, home or away" {
   league = league_of([5, 6, 7], [(0, 1, 2), (1, 0, 3), (0, 2, 1), (0, 1, 0)])
@@ -83,14 +83,8 @@ test "the example is all or nothing whenever some results are" (race: SmallRace)
 
 test "agrees in every league of four with up to two wins each and one other game for each pair" {
   set_time_limit(120s)
-  pairs = [(0, 1), (2, 0), (0, 3), (1, 2), (3, 1), (2, 3)]
-  for standings in 0..81 {
-    wins = List.filled_by(4, team => standings / 3.pow(team) % 3)
-    for games in 0..64 {
-      others = List.filled_by(6, i => (pairs[i].0, pairs[i].1, (games >> i) & 1))
-      league = league_of(wins, others + [(2, 1, 1)])
-      expect window(league, 1, 2) == model.window(league, 1, 2)
-      expect shows_all_or_nothing(league, 1, 2) == model.can_be_all_or_nothing(league, 1, 2)
-    }
+  for league in leagues_of_four(extra: [(2, 1, 1)]) {
+    expect window(league, 1, 2) == model.window(league, 1, 2)
+    expect shows_all_or_nothing(league, 1, 2) == model.can_be_all_or_nothing(league, 1, 2)
   }
 }

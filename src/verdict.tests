@@ -1,6 +1,6 @@
 import ./league { max_games }
 import ./model { Fewest }
-import ./samples { Few, SmallRace, league_of, tight_league }
+import ./samples { Few, SmallRace, league_of, leagues_of_four, tight_league }
 
 fn fewest(league: League, club: TeamId) -> Fewest {
   verdict = decide(league, club)
@@ -15,14 +15,7 @@ test "agrees with trying every set of results" (race: SmallRace) {
 }
 
 test "agrees in every league of four with up to two wins each and one game for each pair" {
-  pairs = [(0, 1), (2, 0), (0, 3), (1, 2), (3, 1), (2, 3)]
-  for standings in 0..81 {
-    wins = List.filled_by(4, team => standings / 3.pow(team) % 3)
-    for games in 0..64 {
-      league = league_of(wins, List.filled_by(6, i => (pairs[i].0, pairs[i].1, (games >> i) & 1)))
-      expect fewest(league, 1) == model.fewest_wins(league, 1)
-    }
-  }
+  for league in leagues_of_four() { expect fewest(league, 1) == model.fewest_wins(league, 1) }
 }
 
 test "a deciding game can't end level" {
