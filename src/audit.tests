@@ -1,11 +1,11 @@
 // Checks every line of a printed report against the league, as a doubting fan would. It calls none
 // of the program's code.
 import ./league { League, Series }
-import ./model { Fewest, Window }
+import ./model { WinsNeeded, Window }
 
 // Returns the fewest wins that the report gives. Its scenarios show that those are enough, but it
 // takes a model to know that fewer aren't.
-pub fn read_back(league: League, club: Size, report: Str) -> Fewest {
+pub fn read_back(league: League, club: Size, report: Str) -> WinsNeeded {
   fan = Fan { league, club }
   blocks = report.split_text("\n\n").list()
   fewest = fan.read_wins(blocks[1], "Fewest wins needed, if the other results go the club's way:")
@@ -44,10 +44,10 @@ pub fn read_back(league: League, club: Size, report: Str) -> Fewest {
 }
 
 // A club that's out has no such block, and is certain of nothing.
-pub fn read_certain_wins(league: League, club: Size, report: Str) -> Fewest {
+pub fn read_certain_wins(league: League, club: Size, report: Str) -> WinsNeeded {
   blocks = report.split_text("\n\n").list()
   if blocks[2].starts_with("Why the club is out:") {
-    return Fewest { at_least_level: none, alone: none }
+    return WinsNeeded { at_least_level: none, alone: none }
   }
 
   fan = Fan { league, club }
@@ -155,7 +155,7 @@ fn Fan.games_left(self) -> Int {
 
 fn Fan.best_total(self) -> Int { @wins(@club) + @games_left() }
 
-fn Fan.check_headline(self, block: Str, fewest: Fewest, certain: Fewest) {
+fn Fan.check_headline(self, block: Str, fewest: WinsNeeded, certain: WinsNeeded) {
   answer = if certain.alone == 0 {
     "sure to finish first alone"
   } else if certain.at_least_level == 0 and fewest.alone is not none {
@@ -176,10 +176,10 @@ fn Fan.check_headline(self, block: Str, fewest: Fewest, certain: Fewest) {
       + "the club's best total is {@best_total()}."
 }
 
-fn Fan.read_wins(self, block: Str, expected_title: Str) -> Fewest {
+fn Fan.read_wins(self, block: Str, expected_title: Str) -> WinsNeeded {
   [title, alone, level] = block.lines() else panic("expected a title and two rows")
   expect title == expected_title
-  Fewest {
+  WinsNeeded {
     at_least_level: @read_needed(level, "To finish at least level"),
     alone: @read_needed(alone, "To finish first alone"),
   }

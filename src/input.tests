@@ -91,7 +91,7 @@ test "a zero-width space doesn't make a club its own rival" {
   expect_problem("[standings]\nT0: 1\nT0\u{200b}: 2", 3, :repeated_team("T0\u{200b}"))
 }
 
-test "a name keeps its joiner, and a mark that reverses a line is refused" {
+test "a name keeps its joiner, and an override that reverses a line is refused" {
   league = parse("[standings]\nAuf\u{200c}lauf: 1\n[games]")
   expect league.teams[0].name == "Auf\u{200c}lauf" and find_team(league, "Auflauf") == 0
   expect_problem("[standings]\n\u{202e}T0: 21", 2, :control_character)

@@ -1,10 +1,12 @@
 // A slow, obvious answer, which tries every set of results and calls none of the program's code.
 import ./league { League }
 
-// The fewest further wins for each finish, or none if it can't happen.
-pub data Fewest { at_least_level: Int?, alone: Int? }
+// The further wins that it takes to make each finish possible, or to make it certain. It's none if
+// no number is enough.
+pub data WinsNeeded { at_least_level: Int?, alone: Int? }
 
-pub fn fewest_wins(league: League, club: Size) -> Fewest {
+// The fewest further wins with which some set of results gives each finish.
+pub fn fewest_wins(league: League, club: Size) -> WinsNeeded {
   var level = List<Int>(), alone = List<Int>()
   for totals in final_tables(league) {
     new_wins = totals[club] - league.teams[club].wins
@@ -12,11 +14,11 @@ pub fn fewest_wins(league: League, club: Size) -> Fewest {
     if totals.count(total => total >= totals[club]) == 1 { alone.push(new_wins) }
   }
 
-  Fewest { at_least_level: level.min(), alone: alone.min() }
+  WinsNeeded { at_least_level: level.min(), alone: alone.min() }
 }
 
 // The fewest further wins with which no set of results misses each finish.
-pub fn certain_wins(league: League, club: Size) -> Fewest {
+pub fn certain_wins(league: League, club: Size) -> WinsNeeded {
   var counts = List<Int>(), misses_level = Set<Int>(), misses_alone = Set<Int>()
   for totals in final_tables(league) {
     new_wins = totals[club] - league.teams[club].wins
@@ -25,7 +27,7 @@ pub fn certain_wins(league: League, club: Size) -> Fewest {
     if totals.count(total => total >= totals[club]) > 1 { misses_alone.add(new_wins) }
   }
 
-  Fewest {
+  WinsNeeded {
     at_least_level: counts.filter(wins => not misses_level.has(wins)).min(),
     alone: counts.filter(wins => not misses_alone.has(wins)).min(),
   }

@@ -1,10 +1,10 @@
 import ./league { max_games }
-import ./model { Fewest }
+import ./model { WinsNeeded }
 import ./samples { Few, SmallRace, league_of, leagues_of_four, tight_league }
 
-fn fewest(league: League, club: TeamId) -> Fewest {
+fn fewest(league: League, club: TeamId) -> WinsNeeded {
   verdict = decide(league, club)
-  Fewest {
+  WinsNeeded {
     at_least_level: verdict.fewest_wins(:at_least_level),
     alone: verdict.fewest_wins(:alone),
   }
@@ -19,7 +19,7 @@ test "agrees in every league of four with up to two wins each and one game for e
 }
 
 test "a deciding game can't end level" {
-  expect fewest(league_of([7, 7], [(0, 1, 1)]), 0) == Fewest { at_least_level: 1, alone: 1 }
+  expect fewest(league_of([7, 7], [(0, 1, 1)]), 0) == WinsNeeded { at_least_level: 1, alone: 1 }
 }
 
 test "a finished season is read off the table" {
@@ -31,7 +31,7 @@ test "a finished season is read off the table" {
 
 test "the largest numbers are exact" {
   league = league_of([max_games, max_games - 1], [(0, 1, max_games)])
-  expect fewest(league, 0) == Fewest { at_least_level: 2_147_483_647, alone: 2_147_483_648 }
+  expect fewest(league, 0) == WinsNeeded { at_least_level: 2_147_483_647, alone: 2_147_483_648 }
 }
 
 // Without this, a change to the samples could leave the tests that use them with only easy cases.
