@@ -1,5 +1,6 @@
 // Checks every line of a printed report against the league, as a doubting fan would. It calls none
 // of the program's code.
+import unicode
 import ./league { League, Series }
 import ./model { WinsNeeded, Window }
 
@@ -126,11 +127,21 @@ fn retype_proof(blocks: [Str]) -> Text {
     }
 
     name = after(cells(row)[0], "Wins so far for ")
-    needs_quotes = name.has(',') or " {name.lower_ascii()} ".contains(" and ")
-    names.add(if needs_quotes { "\"{name}\"" } else { name })
+    names.add(if needs_quotes(name) { "\"{name}\"" } else { name })
   }
 
   "{names} must average at least {after(blocks[1].lines()[0], " = ")}"
+}
+
+// Punctuation sets off "and" as a space does, and an invisible character doesn't.
+fn needs_quotes(name: Str) -> Bool {
+  var spaced = " "
+  for char in name.lower_ascii().chars {
+    if unicode.is_default_ignorable(char) { continue }
+    spaced.push_char(if unicode.is_punctuation_or_symbol(char) { ' ' } else { char })
+  }
+
+  name.has(',') or "{spaced} ".contains(" and ")
 }
 
 fn after(text: Str, words: Str) -> Text {

@@ -259,7 +259,10 @@ test "a summary's rivals can be told apart, and only those that need quotes have
     expected.push(if parts.any(part => part.ends_a_name) { "\"{name}\"" } else { name })
   }
 
-  summary = summary_of(League { teams, schedule: chain.schedule })
+  league = League { teams, schedule: chain.schedule }
+  summary = summary_of(league)
+  expect summary == audit.retype("Us, and Them", report_on(league))
+
   start = "Us, and Them: out of the race, with 1 win at best. "
   list = summary.strip_prefix(start)?.cut_text(" must ").0 else panic("expected a list")
   if rivals.size == 1 { expect list == teams[1].name } else { expect read_list(list) == expected }
