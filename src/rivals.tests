@@ -28,12 +28,3 @@ test "an empty group proves nothing, and nor does one with the club in it" {
   expect not rules_out_first_team(league, [], each(Goal.all), 0)
   expect not rules_out_first_team(league, [0, 1], each(Goal.all), 0)
 }
-
-test "a group is shortened to the leaders that it needs" {
-  win_all = Target { club: 0, goal: :at_least_level, wins: 0 }
-  two_suffice = league_of([10, 9, 10, 10], [(1, 2, 1), (2, 3, 1)])
-  expect Group.of(two_suffice, [1, 2, 3]).shortened(two_suffice, win_all).members() == [2, 3]
-
-  needs_three = league_of([10, 9, 10, 10], [(1, 2, 1), (1, 3, 1)])
-  expect Group.of(needs_three, [1, 2, 3]).shortened(needs_three, win_all).members() == [1, 2, 3]
-}

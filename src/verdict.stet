@@ -3,6 +3,7 @@ import ./flow
 import ./league { Goal, League, TeamId }
 import ./rivals { Group, is_out_of_reach }
 import ./scenario { Scenario, Target, wins_fit_in_games }
+import ./shortening { shortened }
 
 // The fewest of its remaining games that the club has to win, and results in which that's enough.
 pub data Plan { wins: Size, scenario: Scenario }
@@ -81,7 +82,7 @@ pub fn search(league: League, club: TeamId, goal: Goal) -> Prospect {
         }
       }
 
-      return :impossible(rivals.shortened(league, win_all))
+      return :impossible(shortened(rivals, league, win_all))
     }
   }
 
