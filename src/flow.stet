@@ -6,7 +6,7 @@
 // is a scenario. If not, the teams on the source's side of the minimum cut have more games to share
 // than room for them.
 import graph
-import ./league { League, TeamId, max_games }
+import ./league { League, max_games }
 import ./rivals { Group, is_out_of_reach }
 import ./scenario { Scenario, Score, Target }
 

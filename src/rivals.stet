@@ -40,11 +40,13 @@ pub spec fn Group.members_below(self, end: Int) -> List<Int> {
   if @has(end - 1) { @members_below(end - 1) + [end - 1] } else { @members_below(end - 1) }
 }
 
-pub fn Group.games_inside(self, series: Series) -> Int {
+// A game is among the group if it has a member on both sides.
+pub fn Group.games_among_in_series(self, series: Series) -> Int {
   if @has(series.home) and @has(series.away) { series.games } else { 0 }
 }
 
-fn Group.games_against(self, club: TeamId, series: Series) -> Int {
+// The series' games if they're between the club and a member, and otherwise 0.
+fn Group.club_games_in_series(self, club: TeamId, series: Series) -> Int {
   if @has(series.home) or @has(series.away) { series.games_of(club) } else { 0 }
 }
 
@@ -55,15 +57,14 @@ pub fn Group.wins(self, league: League) -> Int {
   @members().sum(team => Int(league.teams[team].wins))
 }
 
-// The remaining games that have a member on both sides.
-pub fn Group.shared_games(self, league: League) -> Int {
-  claim result == @games_among(league)
+pub fn Group.games_among_in_league(self, league: League) -> Int {
+  claim result == @true_games_among(league)
 
-  league.schedule.sum(series => @games_inside(series))
+  league.schedule.sum(series => @games_among_in_series(series))
 }
 
-// The claims' own count of those games.
-pub spec fn Group.games_among(self, league: League) -> Int {
+// The claims' own count of those games, so that a slip in the code's breaks a proof.
+pub spec fn Group.true_games_among(self, league: League) -> Int {
   league.schedule.sum(series => if @has(series.home) and @has(series.away) {
     series.games
   } else {
@@ -72,11 +73,13 @@ pub spec fn Group.games_among(self, league: League) -> Int {
 }
 
 // What the members are sure to have between them at the end of the season.
-pub fn Group.least_total(self, league: League) -> Int { @wins(league) + @shared_games(league) }
+pub fn Group.least_total(self, league: League) -> Int {
+  @wins(league) + @games_among_in_league(league)
+}
 
 pub fn Group.least_average(self, league: League) -> Average {
   spec members = @members_below(@is_member.size)
-  spec total = members.sum(team => league.wins_of(team)) + @games_among(league)
+  spec total = members.sum(team => league.wins_of(team)) + @true_games_among(league)
   claim result.count == members.size, result.whole * result.count + result.remainder == total
 
   Average.of(@least_total(league), @members().size)
@@ -92,7 +95,7 @@ pub fn Group.rules_out(self, league: League, target: Target) -> Bool {
   }
 
   if @is_member.size != league.teams.size or @has(target.club) { return false }
-  against_club = league.schedule.sum(series => @games_against(target.club, series))
+  against_club = league.schedule.sum(series => @club_games_in_series(target.club, series))
 
   // So a club that wins all of its games leaves none of these to the group.
   prove against_club <= league.games_to_play(target.club)
@@ -115,7 +118,7 @@ pub fn Group.rules_out(self, league: League, target: Target) -> Bool {
 // finishing alone, above one less than that. Both sides are multiplied by the group's size.
 pub spec fn Group.outpaces(self, league: League, club: TeamId, goal: Goal) -> Bool {
   members = @members_below(league.teams.size)
-  total = members.sum(team => league.wins_of(team)) + @games_among(league)
+  total = members.sum(team => league.wins_of(team)) + @true_games_among(league)
   best = league.wins_of(club) + league.games_to_play(club)
   @is_member.size == league.teams.size and members.size > 0 and not @has(club) and match goal {
     :at_least_level => total > members.size * best

@@ -47,7 +47,7 @@ fn without_spare_members(group: Group, league: League, limit: Int) -> Group {
   var shares = league.teams.map(team => team.wins - limit)
   var opponents = List.filled(league.teams.size, List<(TeamId, Int)>())
   for series in league.schedule {
-    if group.games_inside(series) == 0 { continue }
+    if group.games_among_in_series(series) == 0 { continue }
     for (team, opponent) in [(series.home, series.away), (series.away, series.home)] {
       shares[team] += series.games
       opponents[team].push((opponent, series.games))

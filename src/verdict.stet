@@ -1,7 +1,7 @@
 // Decides how well a club can still finish, and with how few wins.
 import ./flow
 import ./league { Goal, League, TeamId }
-import ./rivals { Group, is_out_of_reach }
+import ./rivals { Group }
 import ./scenario { Scenario, Target, wins_fit_in_games }
 import ./shortening { shortened }
 

@@ -66,8 +66,9 @@ proof fn new_wins_have_a_floor(
 ) {
   require scenario.settles(league), not group.has(club), 0 <= count <= league.schedule.size
 
-  spec inside = league.schedule[..count].sum(series => group.games_inside(series))
-  spec against_club = league.schedule[..count].sum(series => group.games_against(club, series))
+  spec inside = league.schedule[..count].sum(series => group.games_among_in_series(series))
+  spec against_club =
+    league.schedule[..count].sum(series => group.club_games_in_series(club, series))
   spec club_wins = wins_in_first(league.schedule, scenario.scores, count, club)
   claim group.new_wins(league, scenario, count) >= inside + max(against_club - club_wins, 0)
 

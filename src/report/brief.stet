@@ -67,7 +67,7 @@ fn Report.brief_proof(self, rivals: Group) -> Text {
   proved require proves_impossible(rivals, @league, @club, :at_least_level)
 
   spec members = rivals.members_below(@league.teams.size)
-  spec total = members.sum(team => @league.wins_of(team)) + rivals.games_among(@league)
+  spec total = members.sum(team => @league.wins_of(team)) + rivals.true_games_among(@league)
   claim if members is [leader] {
     result == "{@league.teams[leader].name} must finish with at least {@league.wins_of(leader)}"
   } else {

@@ -31,7 +31,7 @@ fn Report.sum_rows(self, rivals: Group, total: Int) -> List<List<Text>> {
   require rivals.is_member.size == @league.teams.size
 
   spec members = rivals.members_below(@league.teams.size)
-  spec games = rivals.games_among(@league)
+  spec games = rivals.true_games_among(@league)
   proved require total == members.sum(team => @league.wins_of(team)) + games
   claim result.size == members.size + 2
   claim every i, team in members {
@@ -45,14 +45,14 @@ fn Report.sum_rows(self, rivals: Group, total: Int) -> List<List<Text>> {
     rows.push(["Wins so far for {@name(team)}", "{@league.teams[team].wins}"])
   }
 
-  rows.push(["Games left among them", "{rivals.shared_games(@league)}"])
+  rows.push(["Games left among them", "{rivals.games_among_in_league(@league)}"])
   rows.push(["Their total, at least", "{total}"])
   rows
 }
 
 fn Report.conclusion(self, rivals: Group, wins: Int, comparison: Str) -> Text {
   spec members = rivals.members_below(@league.teams.size)
-  spec total = members.sum(team => @league.wins_of(team)) + rivals.games_among(@league)
+  spec total = members.sum(team => @league.wins_of(team)) + rivals.true_games_among(@league)
   proved require (wins - 1) * members.size < total <= wins * members.size
 
   spec best = @league.wins_of(@club) + @league.games_to_play(@club)
