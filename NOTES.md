@@ -32,9 +32,9 @@
 - A proof's group of rivals has none to spare, but it needn't be the smallest group that would do.
 - Games have no dates, so every other game counts for a trip, even one that's played after it.
 - The brief line is never cut short, however many rivals there are.
-- In the brief line's list of rivals, "and" is a whole word when spaces or punctuation set it off, so
-  `Rock-and-Roll` is quoted. Only the ASCII comma counts as a comma, and a double quote in a name is
-  printed as it is.
+- In the brief line's list of rivals, "and" is a whole word when spaces or punctuation set it off,
+  so `Rock-and-Roll` is quoted. Only the ASCII comma counts as a comma, and a double quote in a name
+  is printed as it is.
 
 ### The file
 - The file is UTF-8, and its lines end with LF or CR LF. A line with another line ending inside it,
@@ -42,7 +42,6 @@
 - A heading counts wherever it stands in the file, in any case, and with spaces inside its brackets
   or around them. In a comment or a team's name, it doesn't count.
 - Both teams in a game have to be in the standings, once each, before the game names them.
-- A pair that's listed twice plays twice, even with the names swapped.
 - A team's wins, and the whole league's remaining games, can each be up to 4,294,967,295.
 - A tab or a no-break space counts as the space after a comment's `#`.
 

@@ -1,16 +1,22 @@
 # Still in the Race
 
-`race` tells a fan club whether its team can still finish first, in a league without draws. It shows
-a full set of results that would do it with the fewest wins, or a few lines of arithmetic that prove
-it can't be done. It also says how many wins make first place certain, and whether the game that the
-fans would travel to can still matter.
+`race` is a command that tells a fan club whether its team can still finish first, in a league
+without draws. You give it the standings and the games that are left. It shows a full set of results
+that would put the club first with the fewest wins, or a few lines of arithmetic that prove it can't
+be done. It also says how many wins make first place certain, and whether the game that the fans
+would travel to can still matter.
 
 ## Running it
-Build it with `stet release -o out/race`, and run `out/race TEAM [FILE]`. With no file, or `-`, it
-reads standard input. Put a name that has spaces in quotes.
+Build it once, from the top of this project:
+
+    stet release -o out/race
+
+Then run `out/race TEAM [FILE]`. With no file, or `-`, it reads standard input. Put a name that has
+spaces in quotes.
 
 The file lists each team's wins so far, and then every game that's left, with a count if there's
-more than one. This is examples/river.txt:
+more than one. Before you write your own, read [The league's file](#the-leagues-file), since a few
+mistakes in it can give a wrong verdict without warning. This is examples/river.txt:
 
     # The River League, with a week to go
     [standings]
@@ -53,19 +59,6 @@ There are two other verdicts:
   scenario for the tie, and a proof that they can't do better.
 - `out/race Otters examples/river.txt` says **first alone**. It shows a scenario with 3 more wins,
   and another in which 2 are enough for a tie.
-
-The `[games]` heading is needed, and a file without it is refused. If the season is over, leave it
-with nothing under it. `race` doesn't guess whether a line under `[standings]` was meant as a game:
-there, `Otters v Herons: 3` is a team with 3 wins, just as `Henry V School: 3` is. So a game that's
-written like that in the standings isn't counted, and the verdict can be wrong.
-
-A file holds one league, so a second `[standings]` heading is refused. `[games]` can be repeated.
-
-Blank lines and comments are skipped. Above the first heading, any line that begins with `#` is a
-comment. Below it, the `#`, or a run of them, has to be followed by a space or end the line. Any
-other line that begins with `#` is refused there, such as `#41 Otters vs Herons` or even `#East`.
-The limit is that `# 41 Otters vs Herons` and `# 1 Fans: 14` are still comments. That game or team
-isn't counted, and the verdict can be wrong.
 
 ### What's certain
 The fewest wins are what the club needs if the other results go its way. They're no guarantee. So
@@ -160,9 +153,47 @@ team's name, or a trip with no game left, exits with 1, a wrong command line or 
 with 2, and output that couldn't be written with 3. A closed pipe, as after `| head`, ends it
 quietly with 141.
 
+## The league's file
+Under the heading `[standings]`, each line has a team and its wins, as in `Otters: 14`. Under
+`[games]`, each line has two of those teams with `vs` between them. It's one game unless a count
+follows, as in `Otters vs Herons: 3`.
+
+The `[games]` heading is needed, and a file without it is refused. If the season is over, leave it
+with nothing under it. A file holds one league, so a second `[standings]` heading is refused.
+`[games]` can be repeated.
+
+Blank lines and comments are skipped. Above the first heading, any line that begins with `#` is a
+comment. Below it, the `#`, or a run of them, has to be followed by a space or end the line. Any
+other line that begins with `#` is refused there, such as `#41 Otters vs Herons` or even `#East`.
+
+### Mistakes that the file can't show
+Each of these leaves a file that reads as a league, though not the one that you meant. So it can
+give a wrong verdict without warning, and you have to check for it yourself.
+
+- A game or a label in the standings, such as `Otters v Herons: 3` or `Week: 12`, becomes a team.
+  `race` can't tell it from a real one, such as `Henry V School: 3`. Only a game that's written with
+  `vs` is refused there.
+- A file that's cut short after `[games]` still gets a verdict, as if the missing games weren't to
+  be played.
+- One game that's listed from both sides, as `Otters vs Herons` and `Herons vs Otters`, counts
+  twice. A pair plays once for each time that it's listed, so don't paste in each team's own
+  fixtures.
+- `# 41 Otters vs Herons` and `# 1 Fans: 14` are comments, so that game or team isn't counted.
+- A kickoff time, as in `Otters vs Herons: 1930`, is read as a count, which makes it 1,930 games.
+
 ## How sure the answer is
-The proofs are about the answers that are worked out for a league. Reading that league from your
-file, and writing out most of the report, are only tested.
+If your league was read as you meant it, any verdict that you get is proved to be right. That means
+that a computer has checked the reasoning for every possible league, where a test only tries some.
+So a club is never called out while some set of results would still put it at the top, and a tie is
+never passed off as finishing alone. The fewest wins needed, and the wins that make a finish
+certain, are worked out exactly.
+
+The search for a scenario, or for the rivals that rule a club out, isn't proved. Instead, what it
+finds is checked on every run, and a wrong find would stop the command with no verdict. Reading the
+teams and games from your file is mostly just tested, and so is printing the report below its first
+line. Nothing checks for the mistakes that the file can't show.
+
+The rest of this section says just where the proofs stop.
 
 **Proved,** for any league that gets a verdict:
 

@@ -1,5 +1,6 @@
 // The message for each mistake in a file or a club's name, and which of several is reported.
 import server/scenarios
+import ../input
 import ../main { expect_refusal, missing_heading, two_teams }
 
 test "a mistake is named, and no verdict is given" with scenarios {
@@ -67,4 +68,18 @@ test "a bad line is reported first, then no teams, the heading, and the club" wi
     ("[standings]\nHerons: 14\n[games]\n", `"Voles" isn't one of the teams: Herons`),
   )
   expect_refusal("Voles", file, message)
+}
+
+test "each mistake that the README says a file can't show is read as it says" {
+  (file, teams_and_games) = each(
+    ("[standings]\nOtters: 12\nOtters v Herons: 3\n[games]", (2, 0)),
+    ("[standings]\nOtters: 12\nWeek: 12\n[games]", (2, 0)),
+    (two_teams, (2, 0)),
+    (two_teams + "Otters vs Herons\nHerons vs Otters", (2, 2)),
+    (two_teams + "# 41 Otters vs Herons", (2, 0)),
+    ("[standings]\nOtters: 12\n# 1 Fans: 14\n[games]", (1, 0)),
+    (two_teams + "Otters vs Herons: 1930", (2, 1930)),
+  )
+  league = input.parse(file)
+  expect (league.teams.size, league.games_left(0)) == teams_and_games
 }
