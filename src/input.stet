@@ -117,7 +117,7 @@ pub fn parse(bytes: [u8]) -> League {
     invariant entry_count(lines_of(bytes), false)
       == reader.teams.size
         + reader.schedule.size
-        + entry_count(_rest.remaining(), reader.is_below_heading())
+        + entry_count(_rest.remaining(), reader.headings.size > 0)
 
     number += 1
     reader.read_line(line) catch problem { fail BadLine { number, problem } }
@@ -150,8 +150,6 @@ type Reader {
   claim every series in @schedule { series.home < @teams.size and series.away < @teams.size }
   claim @game_count == @schedule.sum(series => series.games), @game_count <= max_games
 
-fn Reader.is_below_heading(self) -> Bool { not @headings.is_empty() }
-
 fn Reader.read_line(edit self, bytes: [u8]) {
   claim if succeeds {
     @headings
@@ -166,11 +164,11 @@ fn Reader.read_line(edit self, bytes: [u8]) {
     @teams.size + @schedule.size
       == old @teams.size
         + old @schedule.size
-        + if (old self).is_below_heading() and is_entry(bytes) { 1 } else { 0 }
+        + if (old @headings).size > 0 and is_entry(bytes) { 1 } else { 0 }
   }
 
   line = decode(bytes)
-  match kind_of(line, @is_below_heading()) {
+  match kind_of(line, is_below_heading: @headings.size > 0) {
     :blank | :comment => {}
     :heading(section) => @add_heading(section)
     :entry => match @headings.last() else fail Problem.expected_heading {
